@@ -1,0 +1,19 @@
+# Notes
+
+## Open questions about the spec
+SPEC.md is a short brief, so these were decided here. The owner may want another answer.
+
+1. **May an advertiser win two positions on a page?** Taken as no. Its other bids then all lose.
+2. **Which floor applies to a deal's bid?** Taken as the deal's floor alone, even where the position's floor is higher. Any other bid has the position's floor.
+3. **What is "the declared order"?** Taken as the order of the auction's `advertisers` list. Between two bids of one advertiser, the lower id comes first.
+4. **What if a winner that bid less would be overtaken by its own other bid?** That bid mustn't raise the price, so "the least that would hold the position" is judged with the advertiser's other bids withdrawn. Probes withdraw them too.
+5. **Which rule gets a change that two rules cause together?** The rules are switched from old to new in a fixed order, and each gets the change at its own step. Another order could split the same total differently.
+
+## Rules that must always hold
+1. No winner pays more than its bid, or less than the floor that applies to it.
+2. A winner pays the least that would hold its position: a bid of that price holds it, and one unit less doesn't.
+3. An advertiser's own losing bids never raise its price.
+4. Ties follow the declared order, and the order of the bids in the input changes no winner and no price.
+5. A position goes to the best bid that may have it, by deal priority and then by exact score, and stays empty only if there's none.
+6. A bid that the old module screens out neither wins nor sets a price.
+7. The changes by cause add up to exactly the new revenue less the old.
