@@ -1,0 +1,3 @@
+module clearing
+
+go 1.22
