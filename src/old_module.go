@@ -11,6 +11,16 @@ func Screen(auction Auction) []Verdict {
 	return verdicts
 }
 
+func Run(auction Auction) []*Sale {
+	sales := make([]*Sale, len(auction.Positions))
+	for position, sale := range exchange.Run(toExchange(auction)) {
+		if sale != nil {
+			sales[position] = &Sale{Bid: Int(sale.BidID), Price: Int(sale.Price)}
+		}
+	}
+	return sales
+}
+
 func toExchange(auction Auction) exchange.Auction {
 	converted := exchange.Auction{
 		Advertisers:       auction.Advertisers,

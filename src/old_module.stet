@@ -1,6 +1,5 @@
-// The exchange's old Go module, which is in exchange/. old_module.go converts to and from its
-// types.
-import ./auction { Auction }
+// The exchange's old Go module, which is in exchange/. old_module.go converts the types for it.
+import ./auction { Auction, Sale }
 
 // What screening says of a bid. It doesn't depend on the bid's amount, or on the other bids.
 pub type Verdict =
@@ -14,4 +13,9 @@ pub type Verdict =
 pub port OldModule {
   // Returns a verdict for each bid, in the order of the bids.
   screen(auction: Auction) readonly -> List<Verdict>
+    guarded claim result.size == auction.bids.size
+
+  // Screens, ranks and prices in the old way. Returns each position's sale, or none if it's empty.
+  run(auction: Auction) readonly -> List<Sale?>
+    guarded claim result.size == auction.positions.size
 }

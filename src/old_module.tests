@@ -1,5 +1,5 @@
-import ./auction { Bid }
-import ./samples { bid, page }
+import ./auction { Bid, max_money }
+import ./samples { bid, page, sold }
 
 fn verdict_on(offer: Bid) -> Verdict { OldModule.screen(page([10], [offer]))[0] }
 
@@ -20,4 +20,38 @@ test "verdicts come in the order of the bids" {
   bids = [bid(9, "zed", 50), bid(3, "bo", 50)]
   expect OldModule.screen(page([10], bids)) == [:unknown_advertiser, :admitted]
   expect OldModule.screen(page([10], [])).is_empty()
+}
+
+test "a winner pays one more than the runner-up, or else the floor" {
+  bids = [bid(1, "cy", 30), bid(2, "zed", 99), bid(3, "bo", 70)]
+  expect OldModule.run(page([10, 10, 10], bids)) == [sold(3, 31), sold(1, 10), none]
+}
+
+test "the largest numbers don't overflow" {
+  bids = [bid(1, "bo", max_money - 7, 1_000_000), bid(2, "ann", max_money, 1_000_000)]
+  expect OldModule.run(page([10], bids)) == [sold(2, max_money - 6)]
+}
+
+// The rest are the habits that the new rules change.
+
+test "scores are rounded, so 50.4 ties with 50.0" {
+  expect OldModule.run(page([10], [bid(1, "ann", 50), bid(2, "bo", 100, 504)])) == [sold(1, 50)]
+}
+
+test "a tie goes to the bid that arrived first" {
+  expect OldModule.run(page([10], [bid(1, "cy", 50), bid(2, "ann", 50)])) == [sold(1, 50)]
+}
+
+test "an advertiser's own bid can be its runner-up" {
+  expect OldModule.run(page([10], [bid(1, "ann", 90), bid(2, "ann", 80)])) == [sold(1, 81)]
+}
+
+test "a runner-up of lower priority sets a deal's price" {
+  bids = [bid(1, "ann", 90, deal: "gold"), bid(2, "cy", 200)]
+  expect OldModule.run(page([10], bids)) == [sold(1, 90)]
+}
+
+test "a deal's floor decides who competes, but the position's floor sets the price" {
+  expect OldModule.run(page([10], [bid(1, "ann", 39, deal: "gold")])) == [none]
+  expect OldModule.run(page([10], [bid(1, "ann", 40, deal: "gold")])) == [sold(1, 10)]
 }

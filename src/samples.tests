@@ -1,5 +1,5 @@
 // Auctions for the other tests.
-import ./auction { Auction, Bid, Deal, Money, Position, Quality }
+import ./auction { Auction, Bid, Deal, Money, Position, Quality, Sale }
 
 // Ties go to ann, then bo, then cy. Only ann and bo are invited to the deals.
 pub fn page(floors: [Money], bids: [Bid]) -> Auction {
@@ -28,3 +28,5 @@ pub fn bid(
 ) -> Bid {
   Bid { id, advertiser, amount, quality, deal, category }
 }
+
+pub fn sold(winner: Int, price: Money) -> Sale? { Sale { bid: winner, price } }
