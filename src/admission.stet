@@ -1,0 +1,47 @@
+// Has the old module screen an auction's bids, and looks up what ranking needs for those it admits.
+import ./auction { Auction, Bid, Deal, Money, Priority, Quality }
+import ./old_module { OldModule, Verdict }
+
+// A bid that passed screening.
+pub data Entry {
+  bid: Int,
+  advertiser: Size,  // The advertiser's place in the declared order, where 0 wins every tie.
+  amount: Money,
+  quality: Quality,
+  priority: Priority = 0,
+  deal_floor: Money? = none,
+}
+
+pub data Refusal { bid: Int, verdict: Verdict }
+
+// Both lists are in the order of the auction's bids.
+pub data Screened { entries: List<Entry>, refusals: List<Refusal> }
+
+// The old module admitted a bid whose advertiser or deal the auction doesn't list.
+pub data WronglyAdmitted { bid: Int }
+
+pub fn screen(auction: Auction) -> Screened {
+  verdicts = OldModule.screen(auction)
+  deals = Map.of(auction.deals, deal => (deal.id, deal))
+  var places = Map<Text, Size>()
+  for place, name in auction.advertisers { places[name] = place }
+
+  var entries = List<Entry>(), refusals = List<Refusal>()
+  for at, bid in auction.bids {
+    if verdicts[at] == :admitted {
+      entries.push(entry_for(bid, places, deals) else fail WronglyAdmitted { bid: bid.id })
+    } else {
+      refusals.push(Refusal { bid: bid.id, verdict: verdicts[at] })
+    }
+  }
+
+  Screened { entries, refusals }
+}
+
+fn entry_for(bid: Bid, places: Map<Text, Size>, deals: Map<Text, Deal>) -> Entry? {
+  advertiser = try places.get(bid.advertiser)
+  open = Entry { bid: bid.id, advertiser, amount: bid.amount, quality: bid.quality }
+  deal_id = bid.deal else return open
+  deal = try deals.get(deal_id)
+  Entry { ..open, priority: deal.priority, deal_floor: deal.floor }
+}
