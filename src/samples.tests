@@ -30,3 +30,32 @@ pub fn bid(
 }
 
 pub fn sold(winner: Int, price: Money) -> Sale? { Sale { bid: winner, price } }
+
+// Generated auctions are drawn from a few values, so that ties and near misses are common.
+pub type Small = Int where 0 <= it <= 60
+pub type Bidder = ann | bo | cy | zed
+pub type Market = gold | silver | level | tin
+
+pub table Weight | quality: Quality {
+  neutral        | 1000
+  half           | 500
+  double         | 2000
+  third          | 333
+  nearly_neutral | 1001
+  refused        | 99
+}
+
+pub data Offer { bidder: Bidder, amount: Small, weight: Weight, market: Market? }
+pub type Offers = List<Offer> where it.size <= 12
+pub type Floors = List<Small> where it.size <= 4
+
+// The ids are in neither rising nor falling order.
+pub fn small_page(floors: Floors, offers: Offers) -> Auction {
+  var bids = List<Bid>()
+  for at, offer in offers {
+    deal = offer.market?.name
+    bids.push(bid(at * 5 % 13, offer.bidder.name, offer.amount, offer.weight.quality, deal))
+  }
+
+  page(floors.map(floor => Money(floor)), bids)
+}
