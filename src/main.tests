@@ -1,0 +1,63 @@
+// These tests run the real main, with the real Go module, on a simulated machine.
+import server/scenarios { CommandResult, run_command, start_command }
+
+const examples: [u8] = embed "../examples/auctions.jsonl"
+const no_bids = `{"id":"a","positions":[{"floor":1}],"advertisers":[],"bids":[]}`
+
+fn with_tool(scene: fn()) {
+  scenarios.run(main, autostart: false, files: [("examples", examples.utf8_lossy())], scene)
+}
+
+test "clear prints winners, prices, empty positions and refused bids" with scenarios {
+  expected = """
+    news, position 1: ann pays 23 (bid 1 offered 90, floor 10)
+    news, position 2: bo pays 10 (bid 3 offered 45, floor 10)
+    news, bid 4: refused, unknown_advertiser
+    sport, position 1: bo pays 40 (bid 2 offered 90, floor 40)
+    games, position 1: ann pays 25 (bid 2 offered 25, floor 10)
+    games, position 2: empty
+
+    """
+  with_tool(() => {
+    expect run_command("clear examples") == CommandResult { stdout: expected }
+  })
+}
+
+test "standard input is read, and blank lines are skipped" with scenarios {
+  with_tool(() => {
+    expect run_command(each("clear", "clear -"), input: "\n{no_bids}\r\n \n")
+      == CommandResult { stdout: "a, position 1: empty\n" }
+    expect run_command("clear", input: "") == CommandResult {}
+  })
+}
+
+test "a name can't forge a line of output" with scenarios {
+  with_tool(() => {
+    expect run_command("clear", input: no_bids.replace(`"a"`, `"a\nb"`)).stdout
+      == "a\u{fffd}b, position 1: empty\n"
+  })
+}
+
+test "bad input stops the run, and its line is named" with scenarios {
+  with_tool(() => {
+    expect run_command("clear", input: "{no_bids}\n\n{no_bids.replace("1", "-1")}\n{no_bids}")
+      == CommandResult {
+        exit_code: 2,
+        stdout: "a, position 1: empty\n",
+        stderr: "clearing: line 3: \"positions[0].floor\": must be 0 to 1000000000000\n",
+      }
+
+    expect run_command("clear", input: no_bids.replace(`[],`, `["x","x"],`))
+      == CommandResult { exit_code: 2, stderr: "clearing: line 1: advertiser x is listed twice\n" }
+    expect run_command("clear gone")
+      == CommandResult { exit_code: 2, stderr: "clearing: \"gone\": no such file or folder\n" }
+  })
+}
+
+test "output that's lost is reported" with scenarios {
+  with_tool(() => {
+    process = start_command("clear examples")
+    process.close_output()
+    expect process.wait_for_exit(1m) == 3
+  })
+}
