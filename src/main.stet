@@ -5,15 +5,23 @@ import json
 import ./admission { WronglyAdmitted }
 import ./auction { Auction, Repeat }
 import ./clearing
+import ./made_up
 import ./report
 
 // Prices ad auctions. FILE has an auction in JSON on each line, and is standard input if left out.
 type Command =
-  | clear(Input)  // print each position's winner and price under the new rules
+  | generate(Batch)  // print made-up auctions
+  | clear(Input)     // print each position's winner and price under the new rules
+
+data Batch {
+  count: Size = 1000,  // make N auctions
+  seed: Int = 1,       // the same seed gives the same auctions
+}
 
 data Input { file: cli.FileOrDash? }
 
 Command is cli.Cli
+Batch is cli.Cli
 Input is cli.Cli { file as "FILE" }
 
 table Exit     | code: u8 {
@@ -35,7 +43,14 @@ fn main() -> u8 {
 
 fn run(command: Command) {
   match command {
+    :generate(batch) => generate(batch)
     :clear(input) => clear(input.file)
+  }
+}
+
+fn generate(batch: Batch) {
+  for number in 1..=batch.count {
+    print(json.encode(made_up.auction(batch.seed, number)) + "\n")
   }
 }
 

@@ -1,0 +1,14 @@
+import json
+import ./auction as auctions
+import ./old_module { OldModule, Verdict }
+
+test "a made-up auction is valid input" (seed: Int, number: Size) {
+  page = auction(seed, number)
+  expect auctions.parse(json.encode(page)) == page
+}
+
+test "every verdict of screening comes up" {
+  var seen = Set<Verdict>()
+  for number in 1..=200 { seen.extend(OldModule.screen(auction(1, number))) }
+  expect seen == Set.of(Verdict.all)
+}
