@@ -4,7 +4,10 @@ import ./auction { Money, Position, Sale }
 
 pub data Award { winner: Entry, price: Money }
 
-pub fn Award.sale(self) -> Sale { Sale { bid: @winner.bid, price: @price } }
+pub fn sales(positions: [Position], entries: [Entry]) -> List<Sale?> {
+  clear(positions, entries)
+    .map(award => award.map(won => Sale { bid: won.winner.bid, price: won.price }))
+}
 
 // Sells the positions from the best down. An advertiser that wins one takes no part in the rest.
 pub fn clear(positions: [Position], entries: [Entry]) -> List<Award?> {

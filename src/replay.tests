@@ -9,8 +9,7 @@ import ./samples { Floors, Offers, bid, page, small_page }
 fn expect_both_ends_match(auction: Auction) {
   entries = admission.screen(auction).entries
   expect run(auction.positions, entries, []) == OldModule.run(auction)
-  expect run(auction.positions, entries, Rule.all)
-    == clearing.clear(auction.positions, entries).map(award => award?.sale())
+  expect run(auction.positions, entries, Rule.all) == clearing.sales(auction.positions, entries)
 }
 
 test "both ends match on small auctions" (floors: Floors, offers: Offers) {
