@@ -3,15 +3,18 @@ import cli
 import io
 import json
 import ./admission { WronglyAdmitted }
+import ./attribution
 import ./auction { Auction, Repeat }
 import ./clearing
 import ./made_up
+import ./old_module { OldModule }
 import ./report
 
 // Prices ad auctions. FILE has an auction in JSON on each line, and is standard input if left out.
 type Command =
   | generate(Batch)  // print made-up auctions
   | clear(Input)     // print each position's winner and price under the new rules
+  | compare(Review)  // attribute each change from the old prices to a rule, and total them
 
 data Batch {
   count: Size = 1000,  // make N auctions
@@ -20,9 +23,15 @@ data Batch {
 
 data Input { file: cli.FileOrDash? }
 
+data Review {
+  file: cli.FileOrDash?,
+  totals: Bool,  // print only the totals
+}
+
 Command is cli.Cli
 Batch is cli.Cli
 Input is cli.Cli { file as "FILE" }
+Review is cli.Cli { file as "FILE" }
 
 table Exit     | code: u8 {
   check_failed | 1
@@ -45,6 +54,7 @@ fn run(command: Command) {
   match command {
     :generate(batch) => generate(batch)
     :clear(input) => clear(input.file)
+    :compare(review) => compare(review)
   }
 }
 
@@ -60,6 +70,23 @@ fn clear(file: cli.FileOrDash?) {
     awards = clearing.clear(page.positions, screened.entries)
     print(report.awards(page, awards, screened.refusals))
   })
+}
+
+fn compare(review: Review) {
+  var totals = attribution.Totals.new()
+  each_auction(review.file, page => {
+    entries = admission.screen(page).entries
+    comparison = attribution.compare(page.positions, entries, OldModule.run(page))
+    totals.add(comparison)
+    if not review.totals {
+      print(comparison.changes.map(change => report.change(page, change)).join(""))
+    }
+  })
+
+  print(report.change_totals(totals))
+  if totals.tally(:unexplained).changes > 0 {
+    fail Failure { exit: :check_failed, message: "no rule explains some of the changes" }
+  }
 }
 
 fn each_auction(file: cli.FileOrDash?, handle: fn(Auction) fails Failure | WronglyAdmitted) {

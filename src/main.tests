@@ -1,5 +1,6 @@
 // These tests run the real main, with the real Go module, on a simulated machine.
 import server/scenarios { CommandResult, run_command, start_command }
+import ./samples { sold }
 
 const examples: [u8] = embed "../examples/auctions.jsonl"
 const no_bids = `{"id":"a","positions":[{"floor":1}],"advertisers":[],"bids":[]}`
@@ -71,5 +72,58 @@ test "generate repeats its auctions for a seed, and clear reads them" with scena
     expect run_command("clear", input: batch).stdout.contains("auction-5, position 1: ")
     expect run_command("generate --count 0") == CommandResult {}
     expect run_command("generate --count -1").exit_code == 2
+  })
+}
+
+const example_totals = """
+  cause          changes  gained  lost  net
+  floors               0       0     0    0
+  deal_priority        1       0    31  -31
+  own_bids             1       0    57  -57
+  rounding             1       0     1   -1
+  ties                 1       0    25  -25
+  unexplained          0       0     0    0
+  3 auctions: old revenue 212, new revenue 98, change -114
+
+  """
+
+test "compare lists each change, and totals them by cause" with scenarios {
+  changes = """
+    news, position 1: own_bids -57 (bid 1 at 81 -> bid 1 at 24)
+    news, position 1: rounding -1 (bid 1 at 24 -> bid 1 at 23)
+    sport, position 1: deal_priority -31 (bid 2 at 71 -> bid 2 at 40)
+    games, position 1: ties -25 (bid 1 at 50 -> bid 2 at 25)
+
+    """
+  with_tool(() => {
+    expect run_command("compare examples") == CommandResult { stdout: changes + example_totals }
+    expect run_command("compare --totals examples") == CommandResult { stdout: example_totals }
+  })
+}
+
+test "compare prints no totals for input that it couldn't finish" with scenarios {
+  with_tool(() => {
+    outcome = run_command("compare", input: "{no_bids}\nnonsense")
+    expect outcome.exit_code == 2 and outcome.stdout == ""
+  })
+}
+
+test "an unexplained change is shown, and fails the comparison" with scenarios {
+  OldModule.run.answer_next([sold(9, 4)])
+  with_tool(() => {
+    outcome = run_command("compare", input: no_bids)
+    expect outcome.stdout.starts_with("a, position 1: unexplained -4 (bid 9 at 4 -> empty)\n")
+    expect outcome.stderr == "clearing: no rule explains some of the changes\n"
+    expect outcome.exit_code == 1
+  })
+}
+
+test "a screening that admits a stranger fails the run" with scenarios {
+  OldModule.screen.answer_next([:admitted, :admitted, :admitted, :admitted])
+  with_tool(() => {
+    expect run_command("compare examples") == CommandResult {
+      exit_code: 1,
+      stderr: "clearing: line 1: screening admitted bid 4, whose advertiser or deal isn't listed\n",
+    }
   })
 }

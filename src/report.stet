@@ -1,7 +1,9 @@
 // The text that the commands print. Positions are numbered from 1.
 import printf
+import unicode
 import ./admission { Refusal }
-import ./auction { Auction }
+import ./attribution { Cause, Change, Totals }
+import ./auction { Auction, Sale }
 import ./clearing { Award }
 
 pub fn awards(auction: Auction, outcome: [Award?], refusals: [Refusal]) -> Text {
@@ -22,6 +24,48 @@ fn describe_award(auction: Auction, position: Int, award: Award?) -> Text {
   floor = clearing.floor_for(winner, auction.positions[position])
   "{auction.advertisers[winner.advertiser]} pays {price}"
     + " (bid {winner.bid} offered {winner.amount}, floor {floor})"
+}
+
+pub fn change(auction: Auction, step: Change) -> Text {
+  from_to = "{describe_sale(step.before)} -> {describe_sale(step.after)}"
+  position_line(
+    auction,
+    step.position,
+    "{cause_name(step.cause)} {signed(step.amount())} ({from_to})",
+  )
+}
+
+fn describe_sale(sale: Sale?) -> Text {
+  if sale is some(sold) { "bid {sold.bid} at {sold.price}" } else { "empty" }
+}
+
+pub fn change_totals(totals: Totals) -> Text {
+  var rows: List<List<Text>> = [["cause", "changes", "gained", "lost", "net"]]
+  for cause in attribution.causes {
+    tally = totals.tally(cause)
+    rows.push([
+      cause_name(cause),
+      "{tally.changes}",
+      "{tally.gained}",
+      "{tally.lost}",
+      signed(tally.net()),
+    ])
+  }
+
+  unicode.format_table(rows, [:left, :right, :right, :right, :right])
+    + "{totals.auctions.with_noun("auction", "auctions")}: old revenue {totals.old_revenue},"
+    + " new revenue {totals.new_revenue}, change {signed(totals.new_revenue - totals.old_revenue)}\n"
+}
+
+fn cause_name(cause: Cause) -> Str {
+  match cause {
+    :rule(rule) => rule.name
+    :unexplained => "unexplained"
+  }
+}
+
+fn signed(amount: i128) -> Text {
+  if amount > 0 { "+{amount}" } else { "{amount}" }
 }
 
 fn position_line(auction: Auction, position: Int, text: Str) -> Text {
