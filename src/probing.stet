@@ -1,0 +1,89 @@
+// Tests a price from the outside. The whole auction is run again, screening included, with the
+// winning bid set to one unit below the price, to the price, and to one unit above it.
+import ./admission
+import ./auction { Auction, Bid, Money, Sale }
+import ./clearing
+import ./old_module { OldModule }
+
+pub table Engine | label: Str {
+  old_module     | "old"
+  new_rules      | "new"
+}
+
+fn Engine.run(self, auction: Auction) -> List<Sale?> {
+  match self {
+    :old_module => OldModule.run(auction)
+    :new_rules => clearing.sales(auction.positions, admission.screen(auction).entries)
+  }
+}
+
+// A bid holds if it wins its position or a better one. An amount that nobody can bid, such as one
+// below zero, is out of range.
+pub type Outcome = holds | loses | out_of_range
+
+pub data Probe { position: Size, price: Money, below: Outcome, at: Outcome, above: Outcome }
+
+pub type Finding =
+  | exact     // The price is the least that holds the position.
+  | too_high  // A lower bid would hold it.
+  | too_low   // A bid of the price wouldn't hold it.
+  | erratic   // A lower bid holds it where a higher one doesn't.
+
+pub fn Probe.finding(self) -> Finding { judge(@below, @at, @above) }
+
+table judge(below: Outcome, at: Outcome, above: Outcome) -> Finding {
+  _      | :holds | :loses => :erratic
+  :holds | :holds | _      => :too_high
+  _      | :holds | _      => :exact
+  :holds | _      | _      => :erratic
+  _      | _      | _      => :too_low
+}
+
+// Returns a probe of each price that the engine sets.
+pub fn probe(engine: Engine, auction: Auction) -> List<Probe> {
+  var probes = List<Probe>()
+  for position, sale in engine.run(auction) {
+    Sale { bid, price } = sale else continue
+    winner = auction.bids.first_where(offer => offer.id == bid)
+      else panic("a sale names one of its auction's bids")
+
+    probes.push(Probe {
+      position,
+      price,
+      below: outcome(engine, auction, winner, position, price - 1),
+      at: outcome(engine, auction, winner, position, price),
+      above: outcome(engine, auction, winner, position, price + 1),
+    })
+  }
+
+  probes
+}
+
+fn outcome(engine: Engine, auction: Auction, winner: Bid, position: Size, amount: Int) -> Outcome {
+  offered = Money.of(amount) else return :out_of_range
+  sales = engine.run(rebid(auction, winner, offered))
+  if sales[..position + 1].any(sale => sale?.bid == winner.id) { :holds } else { :loses }
+}
+
+// The winner keeps its place in the order of arrival, which the old module's ties depend on. Its
+// advertiser's other bids are withdrawn, since they mustn't count toward its price.
+fn rebid(auction: Auction, winner: Bid, amount: Money) -> Auction {
+  bids = auction.bids.filter_map(bid => {
+    if bid.id == winner.id { return Bid { ..bid, amount } }
+    if bid.advertiser == winner.advertiser { none } else { bid }
+  })
+
+  Auction { ..auction, bids }
+}
+
+pub type Totals { counts: Map<(Engine, Finding), Int> }
+
+pub fn Totals.new() -> Totals { Totals { counts: Map() } }
+
+pub fn Totals.add(edit self, engine: Engine, finding: Finding) {
+  @counts.increment((engine, finding))
+}
+
+pub fn Totals.count(self, engine: Engine, finding: Finding) -> Int {
+  @counts.get((engine, finding)) else 0
+}

@@ -1,0 +1,43 @@
+import ./auction { max_money }
+import ./samples { Floors, Offers, bid, page, small_page }
+
+test judge {
+  :loses, :holds, :holds        => :exact
+  :out_of_range, :holds, :holds => :exact
+  :loses, :holds, :out_of_range => :exact
+  :holds, :holds, :holds        => :too_high
+  :loses, :loses, :holds        => :too_low
+  :loses, :loses, :loses        => :too_low
+  :holds, :loses, :holds        => :erratic
+  :loses, :holds, :loses        => :erratic
+}
+
+fn old_findings(floors: [Money], bids: [Bid]) -> List<Finding> {
+  probe(:old_module, page(floors, bids)).map(result => result.finding())
+}
+
+test "probes show which way the old module's prices are off" {
+  expect old_findings([10], [bid(1, "ann", 90), bid(2, "ann", 80)]) == [:too_high]
+  expect old_findings([10], [bid(1, "ann", 90, deal: "gold")]) == [:too_low]
+}
+
+test "a probe keeps the order of arrival" {
+  expect old_findings([10], [bid(1, "ann", 90), bid(2, "bo", 50)]) == [:too_high]
+  expect old_findings([10], [bid(2, "bo", 50), bid(1, "ann", 90)]) == [:exact]
+}
+
+test "one unit more holds even if it wins a better position" {
+  expect probe(:new_rules, page([11, 10], [bid(1, "ann", 10)]))
+    == [Probe { position: 1, price: 10, below: :loses, at: :holds, above: :holds }]
+}
+
+test "an amount that nobody can bid isn't tried" {
+  expect probe(:new_rules, page([0], [bid(1, "ann", 5)]))
+    == [Probe { position: 0, price: 0, below: :out_of_range, at: :holds, above: :holds }]
+  expect probe(:new_rules, page([max_money], [bid(1, "ann", max_money)]))
+    == [Probe { position: 0, price: max_money, below: :loses, at: :holds, above: :out_of_range }]
+}
+
+test "every new price is exact" (floors: Floors, offers: Offers) {
+  expect probe(:new_rules, small_page(floors, offers)).all(result => result.finding() == :exact)
+}
