@@ -8,6 +8,7 @@ import ./auction { Auction, Repeat }
 import ./clearing
 import ./made_up
 import ./old_module { OldModule }
+import ./probing { Engine, Finding }
 import ./report
 
 // Prices ad auctions. FILE has an auction in JSON on each line, and is standard input if left out.
@@ -15,6 +16,7 @@ type Command =
   | generate(Batch)  // print made-up auctions
   | clear(Input)     // print each position's winner and price under the new rules
   | compare(Review)  // attribute each change from the old prices to a rule, and total them
+  | probe(Review)    // bid one unit either side of each old and new price
 
 data Batch {
   count: Size = 1000,  // make N auctions
@@ -55,6 +57,7 @@ fn run(command: Command) {
     :generate(batch) => generate(batch)
     :clear(input) => clear(input.file)
     :compare(review) => compare(review)
+    :probe(review) => probe(review)
   }
 }
 
@@ -86,6 +89,29 @@ fn compare(review: Review) {
   print(report.change_totals(totals))
   if totals.tally(:unexplained).changes > 0 {
     fail Failure { exit: :check_failed, message: "no rule explains some of the changes" }
+  }
+}
+
+fn probe(review: Review) {
+  var totals = probing.Totals.new()
+  each_auction(review.file, page => {
+    var text = ""
+    for engine in Engine.all {
+      for result in probing.probe(engine, page) {
+        totals.add(engine, result.finding())
+        if not review.totals { text.add(report.probe(page, engine, result)) }
+      }
+    }
+
+    print(text)
+  })
+
+  print(report.probe_totals(totals))
+  if Finding.all.any(finding => finding != :exact and totals.count(:new_rules, finding) > 0) {
+    fail Failure {
+      exit: :check_failed,
+      message: "a new price isn't the least that holds its position",
+    }
   }
 }
 

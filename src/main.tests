@@ -1,5 +1,6 @@
 // These tests run the real main, with the real Go module, on a simulated machine.
 import server/scenarios { CommandResult, run_command, start_command }
+import ./old_module { Verdict }
 import ./samples { sold }
 
 const examples: [u8] = embed "../examples/auctions.jsonl"
@@ -125,5 +126,45 @@ test "a screening that admits a stranger fails the run" with scenarios {
       exit_code: 1,
       stderr: "clearing: line 1: screening admitted bid 4, whose advertiser or deal isn't listed\n",
     }
+  })
+}
+
+test "probe tries each old and new price" with scenarios {
+  probes = """
+    news, position 1: old price 81 is too_high (80 holds, 81 holds, 82 holds)
+    news, position 2: old price 10 is exact (9 loses, 10 holds, 11 holds)
+    news, position 1: new price 23 is exact (22 loses, 23 holds, 24 holds)
+    news, position 2: new price 10 is exact (9 loses, 10 holds, 11 holds)
+    sport, position 1: old price 71 is too_high (70 holds, 71 holds, 72 holds)
+    sport, position 1: new price 40 is exact (39 loses, 40 holds, 41 holds)
+    games, position 1: old price 50 is exact (49 loses, 50 holds, 51 holds)
+    games, position 1: new price 25 is exact (24 loses, 25 holds, 26 holds)
+
+    """
+  totals = """
+    prices  exact  too_high  too_low  erratic
+    old         2         2        0        0
+    new         4         0        0        0
+
+    """
+  with_tool(() => {
+    expect run_command("probe examples") == CommandResult { stdout: probes + totals }
+    expect run_command("probe --totals examples") == CommandResult { stdout: totals }
+  })
+}
+
+test "a new price that isn't exact fails the run" with scenarios {
+  // Screening admits the bid, and again for the probe below its price, but not at its price.
+  for verdict in [Verdict.admitted, :admitted, :low_quality] {
+    OldModule.screen.answer_next([verdict])
+  }
+
+  input = `{"id":"a","positions":[{"floor":3}],"advertisers":["x"],`
+    + `"bids":[{"id":1,"advertiser":"x","amount":9}]}`
+  with_tool(() => {
+    outcome = run_command("probe", input: input)
+    expect outcome.stdout.contains("new price 3 is too_low (2 loses, 3 loses, 4 holds)")
+    expect outcome.stderr == "clearing: a new price isn't the least that holds its position\n"
+    expect outcome.exit_code == 1
   })
 }

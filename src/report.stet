@@ -2,9 +2,10 @@
 import printf
 import unicode
 import ./admission { Refusal }
-import ./attribution { Cause, Change, Totals }
+import ./attribution { Cause, Change }
 import ./auction { Auction, Sale }
 import ./clearing { Award }
+import ./probing { Engine, Finding, Probe }
 
 pub fn awards(auction: Auction, outcome: [Award?], refusals: [Refusal]) -> Text {
   var text = ""
@@ -39,7 +40,7 @@ fn describe_sale(sale: Sale?) -> Text {
   if sale is some(sold) { "bid {sold.bid} at {sold.price}" } else { "empty" }
 }
 
-pub fn change_totals(totals: Totals) -> Text {
+pub fn change_totals(totals: attribution.Totals) -> Text {
   var rows: List<List<Text>> = [["cause", "changes", "gained", "lost", "net"]]
   for cause in attribution.causes {
     tally = totals.tally(cause)
@@ -66,6 +67,26 @@ fn cause_name(cause: Cause) -> Str {
 
 fn signed(amount: i128) -> Text {
   if amount > 0 { "+{amount}" } else { "{amount}" }
+}
+
+pub fn probe(auction: Auction, engine: Engine, result: Probe) -> Text {
+  Probe { position, price, below, at, above } = result
+  outcomes = "{price - 1} {below.name}, {price} {at.name}, {price + 1} {above.name}"
+  position_line(
+    auction,
+    position,
+    "{engine.label} price {price} is {result.finding().name} ({outcomes})",
+  )
+}
+
+pub fn probe_totals(totals: probing.Totals) -> Text {
+  var rows = List<List<Text>>()
+  rows.push(["prices"] + Finding.all.map(finding => "{finding.name}"))
+  for engine in Engine.all {
+    rows.push(["{engine.label}"] + Finding.all.map(finding => "{totals.count(engine, finding)}"))
+  }
+
+  unicode.format_table(rows, [:left, :right, :right, :right, :right])
 }
 
 fn position_line(auction: Auction, position: Int, text: Str) -> Text {
