@@ -135,7 +135,7 @@ fn each_auction(file: cli.FileOrDash?, handle: fn(Auction) fails Failure | Wrong
 }
 
 fn print(text: Str) {
-  io.write_stdout(text) catch e {
+  io.with_stdout(add => add(text)) catch e {
     fail Failure { exit: :output_lost, message: "the output is incomplete: {e}" }
   }
 }

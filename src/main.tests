@@ -56,11 +56,11 @@ test "bad input stops the run, and its line is named" with scenarios {
   })
 }
 
-test "output that's lost is reported" with scenarios {
+test "a reader that goes away ends the command quietly" with scenarios {
   with_tool(() => {
     process = start_command("clear examples")
     process.close_output()
-    expect process.wait_for_exit(1m) == 3
+    expect process.wait_for_exit(1m) == 141
   })
 }
 

@@ -1,0 +1,46 @@
+#!/bin/sh
+# Runs the built program, $PROGRAM, with its Go module on many auctions and on one large one.
+set -eu
+
+expect_line() {
+  grep -qE -- "$2" "$1" || { echo "expected '$2' in $1, but got: $(cat "$1")"; exit 1; }
+}
+
+# compare and probe exit with 1 if a change is unexplained or a new price isn't exact.
+"$PROGRAM" generate --count 20000 --seed 3 > many
+"$PROGRAM" compare --totals many > compared
+for rule in floors deal_priority own_bids rounding ties; do
+  expect_line compared "^$rule +[1-9]"
+done
+
+"$PROGRAM" probe --totals < many > probed
+expect_line probed '^old +[1-9][0-9]* +[1-9][0-9]* +[1-9][0-9]* +0$'
+expect_line probed '^new +[1-9][0-9]* +0 +0 +0$'
+
+# The printed numbers add up: by cause to the change, and in clear's lines to the new revenue.
+net=$(awk 'NF == 5 && NR > 1 { sum += $5 } END { printf "%+d", sum }' compared)
+revenue=$("$PROGRAM" clear many | awk '$5 == "pays" { sum += $6 } END { printf "%d", sum }')
+test "$(sed -n 's/.*new revenue //p' compared)" = "$revenue, change $net"
+
+# 50,000 advertisers tie at the largest amount and quality, and their bids arrive last first.
+awk -v n=50000 'BEGIN {
+  printf "{\"id\":\"big\",\"positions\":[{\"floor\":5},{\"floor\":5},{\"floor\":5}],\"advertisers\":["
+  for (i = 1; i <= n; i++) printf "%s\"a%d\"", (i > 1 ? "," : ""), i
+  printf "],\"bids\":["
+  for (i = n; i >= 1; i--) {
+    printf "%s{\"id\":%d,\"advertiser\":\"a%d\",", (i < n ? "," : ""), i, i
+    printf "\"amount\":1000000000000,\"quality\":1000000}"
+  }
+  print "]}"
+}' > big
+"$PROGRAM" clear big > cleared
+expect_line cleared '^big, position 3: a3 pays 1000000000000 '
+"$PROGRAM" compare --totals big > compared
+expect_line compared '^ties +3 +0 +0 +0$'
+"$PROGRAM" probe --totals big > probed
+expect_line probed '^new +3 +0 +0 +0$'
+
+code=0
+"$PROGRAM" compare big > /dev/full 2> error || code=$?
+test "$code" = 3
+expect_line error 'the output is incomplete'
