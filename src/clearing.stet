@@ -1,6 +1,7 @@
 // The new ranking and pricing. All of its arithmetic is exact.
 import ./admission { Entry }
 import ./auction { Money, Position, Sale }
+import ./rules
 
 pub data Award { winner: Entry, price: Money }
 
@@ -11,9 +12,33 @@ pub fn sales(positions: [Position], entries: [Entry]) -> List<Sale?> {
 
 // Sells the positions from the best down. An advertiser that wins one takes no part in the rest.
 pub fn clear(positions: [Position], entries: [Entry]) -> List<Award?> {
+  claim never panics
+  claim rules.is_outcome(result, positions, entries)
+
+  // No winner pays more than its bid, or less than its floor.
+  claim every at, award in result {
+    if award is some(won) {
+      rules.floor_of(won.winner, positions[at]) <= won.price <= won.winner.amount
+    }
+  }
+
   var awards = List<Award?>(), remaining = copy entries
-  for position in positions {
+  for at, position in positions {
+    invariant rules.is_outcome(awards, positions[..at], entries)
+    invariant every entry in remaining {
+      entries.has(entry) and rules.is_unplaced(entry.advertiser, awards)
+    }
+
+    invariant every entry in entries {
+      if rules.is_unplaced(entry.advertiser, awards) { remaining.has(entry) }
+    }
+
+    invariant every sold in awards {
+      if sold is some(won) { won.price <= won.winner.amount }
+    }
+
     award = sell(position, remaining)
+    prove rules.is_right(award, position, entries, awards)
     if award is some(won) {
       remaining.retain(entry => entry.advertiser != won.winner.advertiser)
     }
@@ -25,6 +50,9 @@ pub fn clear(positions: [Position], entries: [Entry]) -> List<Award?> {
 }
 
 fn sell(position: Position, entries: [Entry]) -> Award? {
+  claim rules.is_right(result, position, entries, [])
+  claim if result is some(won) { won.price <= won.winner.amount }
+
   contenders = entries.filter(entry => entry.amount >= floor_for(entry, position))
   winner = try best(contenders)
   floor = floor_for(winner, position)
@@ -36,8 +64,16 @@ fn sell(position: Position, entries: [Entry]) -> Award? {
 pub fn floor_for(entry: Entry, position: Position) -> Money { entry.deal_floor else position.floor }
 
 fn best(entries: [Entry]) -> Entry? {
+  claim (result is none) == entries.is_empty()
+  claim if result is some(top) {
+    entries.has(top) and every entry in entries { not rules.beats(entry, entry.amount, top) }
+  }
+
   var leader = try entries.first()
-  for entry in entries {
+  for at, entry in entries {
+    invariant entries.has(leader)
+    invariant every seen in entries[..at] { not rules.beats(seen, seen.amount, leader) }
+
     if outranks(entry, leader) { leader = entry }
   }
 
@@ -59,6 +95,8 @@ fn wins_tie(a: Entry, b: Entry) -> Bool {
 // Returns the least that the winner could have bid and still come before the rival.
 fn least_to_outrank(winner: Entry, rival: Entry) -> Money {
   require outranks(winner, rival)
+  claim result <= winner.amount and rules.beats(winner, result, rival)
+  claim result == 0 or not rules.beats(winner, result - 1, rival)
 
   if winner.priority > rival.priority { return 0 }
   needed_score = if wins_tie(winner, rival) { score(rival) } else { score(rival) + 1 }
