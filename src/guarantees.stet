@@ -1,0 +1,171 @@
+// Rules that compare two runs of an auction. Nothing here is built into the program.
+import ./admission { Entry }
+import ./auction { Money, Position }
+import ./clearing { Award, clear }
+import ./rules { is_outcome, is_right }
+
+// `auction.parse` refuses an auction that repeats a bid's id.
+pub spec fn has_unique_ids(entries: [Entry]) -> Bool {
+  every a in entries {
+    every b in entries {
+      if a.bid == b.bid { a == b }
+    }
+  }
+}
+
+pub spec fn has_won(entry: Entry, awards: [Award?]) -> Bool {
+  any award in awards { award?.winner == entry }
+}
+
+// The order of the bids changes no winner and no price.
+pub proof fn order_is_ignored(positions: [Position], entries: [Entry], shuffled: [Entry]) {
+  require has_unique_ids(entries), is_permutation(entries, shuffled)
+  claim clear(positions, entries) == clear(positions, shuffled)
+
+  first = clear(positions, entries)
+  second = clear(positions, shuffled)
+  prove every entry in entries { shuffled.has(entry) }
+  prove every entry in shuffled { entries.has(entry) }
+  same_winners(positions, entries, first, shuffled, second, positions.size)
+  prove every at in 0..positions.size { first[at] == second[at] } by {
+    same_unplaced(first, second, at)
+    prove is_right(first[at], positions[at], entries, first[..at])
+    prove is_right(second[at], positions[at], shuffled, second[..at])
+    if first[at] is some(a) and second[at] is some(b) {
+      enough_grows(
+        a.winner,
+        a.price,
+        b.price - 1,
+        positions[at],
+        entries,
+        first[..at],
+        shuffled,
+        second[..at],
+      )
+      enough_grows(
+        a.winner,
+        b.price,
+        a.price - 1,
+        positions[at],
+        shuffled,
+        second[..at],
+        entries,
+        first[..at],
+      )
+    }
+  }
+}
+
+// Withdrawing any of an advertiser's losing bids leaves it the same position at the same price.
+pub proof fn own_losing_bids_are_ignored(
+  positions: [Position],
+  entries: [Entry],
+  kept: [Entry],
+  advertiser: Size,
+  at: Size,
+) {
+  require has_unique_ids(entries), at < positions.size
+  require every entry in kept { entries.has(entry) }
+  require every entry in entries {
+    kept.has(entry)
+      or (entry.advertiser == advertiser and not has_won(entry, clear(positions, entries)))
+  }
+
+  claim clear(positions, kept)[at]?.winner == clear(positions, entries)[at]?.winner
+  claim if clear(positions, entries)[at] is some(won) and won.winner.advertiser == advertiser {
+    clear(positions, kept)[at] == won
+  }
+
+  first = clear(positions, entries)
+  second = clear(positions, kept)
+  same_winners(positions, entries, first, kept, second, positions.size)
+  same_unplaced(first, second, at)
+  prove is_right(first[at], positions[at], entries, first[..at])
+  prove is_right(second[at], positions[at], kept, second[..at])
+  if first[at] is some(a) and second[at] is some(b) and a.winner.advertiser == advertiser {
+    enough_grows(
+      a.winner,
+      a.price,
+      b.price - 1,
+      positions[at],
+      entries,
+      first[..at],
+      kept,
+      second[..at],
+    )
+    enough_grows(
+      a.winner,
+      b.price,
+      a.price - 1,
+      positions[at],
+      kept,
+      second[..at],
+      entries,
+      first[..at],
+    )
+  }
+}
+
+// Two runs agree on their first `count` winners if each had the other's winners to choose from.
+proof fn same_winners(
+  positions: [Position],
+  entries: [Entry],
+  awards: [Award?],
+  other_entries: [Entry],
+  other_awards: [Award?],
+  count: Int,
+) {
+  require is_outcome(awards, positions, entries), is_outcome(other_awards, positions, other_entries)
+  require has_unique_ids(entries), 0 <= count <= positions.size
+  require every at in 0..count {
+    if awards[at] is some(won) { other_entries.has(won.winner) }
+  }
+
+  require every at in 0..count {
+    if other_awards[at] is some(won) { entries.has(won.winner) }
+  }
+
+  claim every at in 0..count { awards[at]?.winner == other_awards[at]?.winner }
+  decreases count
+
+  if count > 0 {
+    last = count - 1
+    same_winners(positions, entries, awards, other_entries, other_awards, last)
+    same_unplaced(awards, other_awards, last)
+    prove is_right(awards[last], positions[last], entries, awards[..last])
+    prove is_right(other_awards[last], positions[last], other_entries, other_awards[..last])
+    prove awards[last]?.winner == other_awards[last]?.winner
+  }
+}
+
+proof fn same_unplaced(awards: [Award?], other_awards: [Award?], count: Int) {
+  require 0 <= count <= awards.size, count <= other_awards.size
+  require every at in 0..count { awards[at]?.winner == other_awards[at]?.winner }
+  claim every advertiser: Size {
+    rules.is_unplaced(advertiser, awards[..count])
+      == rules.is_unplaced(advertiser, other_awards[..count])
+  }
+}
+
+// If an amount is enough, so is a larger one against the same rivals, or against fewer.
+proof fn enough_grows(
+  winner: Entry,
+  amount: Int,
+  larger: Int,
+  position: Position,
+  entries: [Entry],
+  earlier: [Award?],
+  other_entries: [Entry],
+  other_earlier: [Award?],
+) {
+  require rules.is_enough(winner, amount, position, entries, earlier)
+  require every rival in other_entries {
+    if rival.advertiser != winner.advertiser and rules.contends(rival, position, other_earlier) {
+      entries.has(rival) and rules.contends(rival, position, earlier)
+    }
+  }
+
+  claim if amount <= larger {
+    rules.is_enough(winner, larger, position, other_entries, other_earlier)
+  }
+}
