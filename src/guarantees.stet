@@ -106,6 +106,88 @@ pub proof fn own_losing_bids_are_ignored(
   }
 }
 
+// What a probe tries for three amounts holds for them all. Suppose that a winner's advertiser had
+// made only that bid, for another amount. It would get this position or a better one if the amount
+// is at least the price, and not otherwise.
+pub proof fn price_is_the_least_that_holds(
+  positions: [Position],
+  entries: [Entry],
+  at: Size,
+  won: Award,
+  rebid: Entry,
+  changed: [Entry],
+) {
+  require has_unique_ids(entries), at < positions.size, clear(positions, entries)[at] == won
+  require rebid == Entry { ..won.winner, amount: rebid.amount }, changed.has(rebid)
+  require every entry in changed {
+    entry == rebid or (entries.has(entry) and entry.advertiser != rebid.advertiser)
+  }
+
+  require every entry in entries { entry.advertiser == rebid.advertiser or changed.has(entry) }
+  claim has_won(rebid, clear(positions, changed)[..at + 1]) == (rebid.amount >= won.price)
+
+  first = clear(positions, entries)
+  second = clear(positions, changed)
+  winner = won.winner
+  prove is_right(first[at], positions[at], entries, first[..at])
+
+  // The two runs agree until the changed bid wins, or its old position comes up.
+  turn = second[..at].find_where(award => award?.winner == rebid) else at
+  prove every above in 0..turn {
+    if first[above] is some(other) { changed.has(other.winner) }
+  } by {
+    prove is_right(first[above], positions[above], entries, first[..above])
+    prove first[..at][above] == first[above]
+  }
+
+  prove every above in 0..turn {
+    if second[above] is some(other) { entries.has(other.winner) }
+  } by {
+    prove is_right(second[above], positions[above], changed, second[..above])
+    prove second[..at][above] == second[above]
+  }
+
+  same_winners(positions, entries, first, changed, second, turn)
+  same_unplaced(first, second, turn)
+  prove is_right(first[turn], positions[turn], entries, first[..turn])
+  prove is_right(second[turn], positions[turn], changed, second[..turn])
+  prove rules.is_unplaced(winner.advertiser, first[..turn])
+  if turn < at {
+    // Only a larger amount can win a better position.
+    prove second[turn]?.winner == rebid
+    prove first[..at][turn] == first[turn]
+    prove rebid.amount > winner.amount
+    prove second[..at + 1][turn] == second[turn]
+  } else {
+    prove (second[at]?.winner == rebid)
+      == rules.is_enough(winner, rebid.amount, positions[at], entries, first[..at])
+    enough_grows(
+      winner,
+      won.price,
+      rebid.amount,
+      positions[at],
+      entries,
+      first[..at],
+      entries,
+      first[..at],
+    )
+    if second[at]?.winner == rebid {
+      enough_grows(
+        winner,
+        rebid.amount,
+        won.price - 1,
+        positions[at],
+        entries,
+        first[..at],
+        entries,
+        first[..at],
+      )
+    }
+
+    prove second[..at + 1][at] == second[at]
+  }
+}
+
 // Two runs agree on their first `count` winners if each had the other's winners to choose from.
 proof fn same_winners(
   positions: [Position],
