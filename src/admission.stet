@@ -20,16 +20,71 @@ pub data Screened { entries: List<Entry>, refusals: List<Refusal> }
 // The old module admitted a bid whose advertiser or deal the auction doesn't list.
 pub data WronglyAdmitted { bid: Int }
 
-pub fn screen(auction: Auction) -> Screened {
-  verdicts = OldModule.screen(auction)
+pub fn screen(auction: Auction) -> Screened { apply_verdicts(auction, OldModule.screen(auction)) }
+
+// Whether the entry has the bid's own numbers, its advertiser's place and its deal's terms.
+spec fn stands_for(entry: Entry, bid: Bid, auction: Auction) -> Bool {
+  has_terms = if bid.deal is some(id) {
+    any deal in auction.deals {
+      deal.id == id and entry.priority == deal.priority and entry.deal_floor == deal.floor
+    }
+  } else {
+    entry.priority == 0 and entry.deal_floor is none
+  }
+
+  has_terms
+    and (entry.bid, entry.amount, entry.quality) == (bid.id, bid.amount, bid.quality)
+    and auction.advertisers.get(entry.advertiser) == bid.advertiser
+}
+
+fn apply_verdicts(auction: Auction, verdicts: [Verdict]) -> Screened {
+  require verdicts.size == auction.bids.size
+
+  // The entries are the admitted bids, and no others.
+  claim if succeeds {
+    every entry in result.entries {
+      any at, bid in auction.bids {
+        verdicts[at] == :admitted and stands_for(entry, bid, auction)
+      }
+    }
+  }
+
+  claim if succeeds {
+    every at, bid in auction.bids {
+      if verdicts[at] == :admitted {
+        any entry in result.entries { stands_for(entry, bid, auction) }
+      }
+    }
+  }
+
   deals = Map.of(auction.deals, deal => (deal.id, deal))
   var places = Map<Text, Size>()
-  for place, name in auction.advertisers { places[name] = place }
+  for place, name in auction.advertisers {
+    invariant every known, index in places { auction.advertisers.get(index) == known }
+
+    places[name] = place
+  }
+
+  prove every id, deal in deals { deal.id == id and auction.deals.has(deal) }
 
   var entries = List<Entry>(), refusals = List<Refusal>()
   for at, bid in auction.bids {
+    invariant every entry in entries {
+      any done in 0..at {
+        verdicts[done] == :admitted and stands_for(entry, auction.bids[done], auction)
+      }
+    }
+
+    invariant every done in 0..at {
+      if verdicts[done] == :admitted {
+        any entry in entries { stands_for(entry, auction.bids[done], auction) }
+      }
+    }
+
     if verdicts[at] == :admitted {
-      entries.push(entry_for(bid, places, deals) else fail WronglyAdmitted { bid: bid.id })
+      entry = entry_for(bid, places, deals) else fail WronglyAdmitted { bid: bid.id }
+      prove stands_for(entry, bid, auction)
+      entries.push(entry)
     } else {
       refusals.push(Refusal { bid: bid.id, verdict: verdicts[at] })
     }
