@@ -6,6 +6,11 @@ import ./rules
 pub data Award { winner: Entry, price: Money }
 
 pub fn sales(positions: [Position], entries: [Entry]) -> List<Sale?> {
+  claim result.size == positions.size
+  claim every at, award in clear(positions, entries) {
+    result[at]?.bid == award?.winner.bid and result[at]?.price == award?.price
+  }
+
   clear(positions, entries)
     .map(award => award.map(won => Sale { bid: won.winner.bid, price: won.price }))
 }
@@ -20,6 +25,11 @@ pub fn clear(positions: [Position], entries: [Entry]) -> List<Award?> {
     if award is some(won) {
       rules.floor_of(won.winner, positions[at]) <= won.price <= won.winner.amount
     }
+  }
+
+  // No advertiser pays for two positions.
+  claim every at, award in result {
+    if award is some(won) { rules.is_unplaced(won.winner.advertiser, result[..at]) }
   }
 
   var awards = List<Award?>(), remaining = copy entries
