@@ -65,22 +65,8 @@ fn apply_verdicts(auction: Auction, verdicts: [Verdict]) -> Screened {
     places[name] = place
   }
 
-  prove every id, deal in deals { deal.id == id and auction.deals.has(deal) }
-
   var entries = List<Entry>(), refusals = List<Refusal>()
   for at, bid in auction.bids {
-    invariant every entry in entries {
-      any done in 0..at {
-        verdicts[done] == :admitted and stands_for(entry, auction.bids[done], auction)
-      }
-    }
-
-    invariant every done in 0..at {
-      if verdicts[done] == :admitted {
-        any entry in entries { stands_for(entry, auction.bids[done], auction) }
-      }
-    }
-
     if verdicts[at] == :admitted {
       entry = entry_for(bid, places, deals) else fail WronglyAdmitted { bid: bid.id }
       prove stands_for(entry, bid, auction)

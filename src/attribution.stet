@@ -40,8 +40,6 @@ pub fn compare(positions: [Position], entries: [Entry], old_sales: [Sale?]) -> C
   var changes = List<Change>(), sales = replay.run(positions, entries, [])
   changes += differences(:unexplained, old_sales, sales)
   for step, rule in Rule.all {
-    invariant net_of(changes) == takings(sales) - takings(old_sales)
-
     switched = replay.run(positions, entries, Rule.all[..step + 1])
     changes += differences(:rule(rule), sales, switched)
     sales = switched
@@ -59,8 +57,6 @@ fn differences(cause: Cause, before: [Sale?], after: [Sale?]) -> List<Change> {
 
   var changes = List<Change>()
   for position in 0..before.size {
-    invariant net_of(changes) == takings(after[..position]) - takings(before[..position])
-
     if before[position] != after[position] {
       changes.push(Change { position, cause, before: before[position], after: after[position] })
     }

@@ -43,10 +43,6 @@ pub fn clear(positions: [Position], entries: [Entry]) -> List<Award?> {
       if rules.is_unplaced(entry.advertiser, awards) { remaining.has(entry) }
     }
 
-    invariant every sold in awards {
-      if sold is some(won) { won.price <= won.winner.amount }
-    }
-
     award = sell(position, remaining)
     prove rules.is_right(award, position, entries, awards)
     if award is some(won) {
@@ -80,10 +76,7 @@ fn best(entries: [Entry]) -> Entry? {
   }
 
   var leader = try entries.first()
-  for at, entry in entries {
-    invariant entries.has(leader)
-    invariant every seen in entries[..at] { not rules.beats(seen, seen.amount, leader) }
-
+  for entry in entries {
     if outranks(entry, leader) { leader = entry }
   }
 

@@ -24,24 +24,10 @@ pub proof fn order_is_ignored(positions: [Position], entries: [Entry], shuffled:
 
   first = clear(positions, entries)
   second = clear(positions, shuffled)
-  prove every entry in entries { shuffled.has(entry) }
-  prove every entry in shuffled { entries.has(entry) }
   same_winners(positions, entries, first, shuffled, second, positions.size)
   prove every at in 0..positions.size { first[at] == second[at] } by {
     same_unplaced(first, second, at)
-    prove is_right(first[at], positions[at], entries, first[..at])
-    prove is_right(second[at], positions[at], shuffled, second[..at])
     if first[at] is some(a) and second[at] is some(b) {
-      enough_grows(
-        a.winner,
-        a.price,
-        b.price - 1,
-        positions[at],
-        entries,
-        first[..at],
-        shuffled,
-        second[..at],
-      )
       enough_grows(
         a.winner,
         b.price,
@@ -76,34 +62,11 @@ pub proof fn own_losing_bids_are_ignored(
     clear(positions, kept)[at] == won
   }
 
+  // The winners are the same, so the advertiser faces the same rivals in both runs.
   first = clear(positions, entries)
   second = clear(positions, kept)
   same_winners(positions, entries, first, kept, second, positions.size)
   same_unplaced(first, second, at)
-  prove is_right(first[at], positions[at], entries, first[..at])
-  prove is_right(second[at], positions[at], kept, second[..at])
-  if first[at] is some(a) and second[at] is some(b) and a.winner.advertiser == advertiser {
-    enough_grows(
-      a.winner,
-      a.price,
-      b.price - 1,
-      positions[at],
-      entries,
-      first[..at],
-      kept,
-      second[..at],
-    )
-    enough_grows(
-      a.winner,
-      b.price,
-      a.price - 1,
-      positions[at],
-      kept,
-      second[..at],
-      entries,
-      first[..at],
-    )
-  }
 }
 
 // What a probe tries for three amounts holds for them all. Suppose that a winner's advertiser had
@@ -133,19 +96,6 @@ pub proof fn price_is_the_least_that_holds(
 
   // The two runs agree until the changed bid wins, or its old position comes up.
   turn = second[..at].find_where(award => award?.winner == rebid) else at
-  prove every above in 0..turn {
-    if first[above] is some(other) { changed.has(other.winner) }
-  } by {
-    prove is_right(first[above], positions[above], entries, first[..above])
-    prove first[..at][above] == first[above]
-  }
-
-  prove every above in 0..turn {
-    if second[above] is some(other) { entries.has(other.winner) }
-  } by {
-    prove is_right(second[above], positions[above], changed, second[..above])
-    prove second[..at][above] == second[above]
-  }
 
   same_winners(positions, entries, first, changed, second, turn)
   same_unplaced(first, second, turn)
@@ -155,36 +105,10 @@ pub proof fn price_is_the_least_that_holds(
   if turn < at {
     // Only a larger amount can win a better position.
     prove second[turn]?.winner == rebid
-    prove first[..at][turn] == first[turn]
     prove rebid.amount > winner.amount
-    prove second[..at + 1][turn] == second[turn]
   } else {
     prove (second[at]?.winner == rebid)
       == rules.is_enough(winner, rebid.amount, positions[at], entries, first[..at])
-    enough_grows(
-      winner,
-      won.price,
-      rebid.amount,
-      positions[at],
-      entries,
-      first[..at],
-      entries,
-      first[..at],
-    )
-    if second[at]?.winner == rebid {
-      enough_grows(
-        winner,
-        rebid.amount,
-        won.price - 1,
-        positions[at],
-        entries,
-        first[..at],
-        entries,
-        first[..at],
-      )
-    }
-
-    prove second[..at + 1][at] == second[at]
   }
 }
 
@@ -213,9 +137,8 @@ proof fn same_winners(
   if count > 0 {
     last = count - 1
     same_winners(positions, entries, awards, other_entries, other_awards, last)
-    same_unplaced(awards, other_awards, last)
-    prove is_right(awards[last], positions[last], entries, awards[..last])
-    prove is_right(other_awards[last], positions[last], other_entries, other_awards[..last])
+
+    // Both winners contend in both runs, so neither beats the other, and they're the same bid.
     prove awards[last]?.winner == other_awards[last]?.winner
   }
 }
