@@ -1,5 +1,5 @@
 import ./auction { Bid, max_money }
-import ./samples { bid, page, sold }
+import ./samples { Offers, bid, page, small_page, sold }
 
 fn verdict_on(offer: Bid) -> Verdict { OldModule.screen(page([10], [offer]))[0] }
 
@@ -20,6 +20,11 @@ test "verdicts come in the order of the bids" {
   bids = [bid(9, "zed", 50), bid(3, "bo", 50)]
   expect OldModule.screen(page([10], bids)) == [:unknown_advertiser, :admitted]
   expect OldModule.screen(page([10], [])).is_empty()
+}
+
+test "a verdict doesn't depend on the other bids, or on their order" (offers: Offers) {
+  auction = small_page([10], offers)
+  expect OldModule.screen(auction) == auction.bids.map(offer => verdict_on(offer))
 }
 
 test "a winner pays one more than the runner-up, or else the floor" {
