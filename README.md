@@ -1,3 +1,74 @@
 # Ad auction clearing prices
 
-Replaces the ranking and pricing of an advertising exchange's old Go module, and says which rule causes each change in revenue. SPEC.md has the brief, and NOTES.md the rules.
+An advertising exchange fills several positions on a page from competing bids. This command keeps the bid screening of the exchange's old Go module, which is in exchange/, and replaces its ranking and pricing. Each winner pays the least that would hold its position. The command compares the old prices with the new, probes both, and says which rule causes each change in revenue.
+
+## Running it
+`stet build` needs Go and a C compiler. It writes tmp/main, and the folder tmp/main.foreign that has to stay beside it.
+
+    tmp/main clear examples/auctions.jsonl      # the new winners and prices, and refused bids
+    tmp/main compare examples/auctions.jsonl    # each change with its rule, and totals by cause
+    tmp/main probe examples/auctions.jsonl      # bids one unit either side of each old and new price
+    tmp/main generate --count 1000 --seed 1 | tmp/main compare --totals
+
+The second one prints:
+
+    news, position 1: own_bids -57 (bid 1 at 81 -> bid 1 at 24)
+    news, position 1: rounding -1 (bid 1 at 24 -> bid 1 at 23)
+    sport, position 1: deal_priority -31 (bid 2 at 71 -> bid 2 at 40)
+    games, position 1: ties -25 (bid 1 at 50 -> bid 2 at 25)
+    cause          changes  gained  lost  net
+    floors               0       0     0    0
+    deal_priority        1       0    31  -31
+    own_bids             1       0    57  -57
+    rounding             1       0     1   -1
+    ties                 1       0    25  -25
+    unexplained          0       0     0    0
+    3 auctions: old revenue 212, new revenue 98, change -114
+
+A probe calls a price `exact` if it's the least that holds the position, `too_high` if one unit less holds it too, `too_low` if the price itself doesn't, and `erratic` if a lower bid holds where a higher one doesn't. Each price takes three more runs of its auction, so `probe` is the slow command: about 16 seconds for 100,000 made-up auctions, and 30 for one auction with 500 positions and 2,000 bids.
+
+The exit code is 1 if a change is unexplained, a new price isn't exact, or screening admits a bid whose advertiser or deal isn't listed. It's 2 for bad input or options, and 3 if output was lost.
+
+## Input
+Each line is an auction in JSON, as in examples/auctions.jsonl.
+
+| Field | Meaning |
+|-|-|
+| `id` | The auction's name in the output |
+| `positions` | Each has a `floor`. The best position comes first |
+| `advertisers` | Those who may bid, in the order that settles ties |
+| `deals` (optional) | Each has an `id`, a `priority` from 0 up, a `floor` and the `advertisers` that it invites |
+| `blocked_categories`, `min_quality` (optional) | For screening |
+| `bids` | Each has a whole-number `id`, an `advertiser` and an `amount`, and may have a `quality`, a `deal` and a `category` |
+
+Money is in whole units from 0 to 10^12. A quality is in thousandths from 1 to 10^6, and is 1000 if left out. These limits keep the old module's 64-bit scores from overflowing.
+
+## The rules
+Positions are sold from the best down. Each goes to the first bid that meets the floor that applies to it and whose advertiser hasn't won yet, in order of deal priority, then amount times quality, then the declared order. NOTES.md has the choices that the brief left open.
+
+`compare` switches these from old to new one at a time, from the top, and puts each change down to the rule just switched.
+
+| Cause | Old | New |
+|-|-|-|
+| `floors` | A deal's bid pays at least the position's floor, up to its amount | It pays at least the deal's floor |
+| `deal_priority` | A runner-up of lower priority sets the price | It doesn't |
+| `own_bids` | The winner's own next bid can set the price | Only another advertiser's can |
+| `rounding` | Scores are rounded to whole units | Scores are exact |
+| `ties` | The first to arrive wins, and the price is always enough to exceed the runner-up's score | The declared order wins, and whoever would win the tie only has to match the score |
+
+## What's proved
+Of the new ranking and pricing, for any positions and any admitted bids with different ids:
+- No winner pays more than its bid or less than its floor, and no advertiser wins twice.
+- Each position goes to the first bid by the rules above, and is empty only if no bid may have it.
+- The price is the least that holds. If the winning bid is changed to any amount, and its advertiser's other bids are withdrawn, it wins that position or a better one exactly when the amount is at least the price.
+- Withdrawing any of an advertiser's losing bids changes no winner, and doesn't change that advertiser's price.
+- Reordering the bids changes no winner and no price.
+
+Around it:
+- The bids that go to ranking are those that screening admits and no others, each with its own amount and quality, its advertiser's place and its deal's terms.
+- The totals kept by cause, with `unexplained`, add up to the new revenue less the old. Which rule gets each change is only tested.
+
+## What's only tested, or checked as it runs
+The Go module is only tested, including that its screening ignores the order of the bids. So are reading auctions and refusing repeated ids, making them up, the probes, and the printing. The new prices are also tested against a slow model that tries every amount.
+
+`compare` checks on every auction that its replay starts at the Go module's sales and ends at the new ones, and reports any gap as `unexplained`. The size and the ranges of each answer from Go are checked on every call.
