@@ -39,3 +39,8 @@ test "a number out of range, or a misspelled field, is refused" {
     ..,
   }
 }
+
+test "a repeat's message names it" {
+  expect "{Repeat.deal("gold")}" == "deal gold is listed twice"
+  expect "{Repeat.bid(7)}" == "two bids have the id 7"
+}

@@ -102,6 +102,17 @@ test "compare lists each change, and totals them by cause" with scenarios {
   })
 }
 
+test "a gain is shown with its sign" with scenarios {
+  input = `{"id":"a","positions":[{"floor":3}],"advertisers":["x"],`
+    + `"deals":[{"id":"d","priority":1,"floor":8,"advertisers":["x"]}],`
+    + `"bids":[{"id":1,"advertiser":"x","amount":9,"deal":"d"}]}`
+  with_tool(() => {
+    lines = run_command("compare", input: input).stdout
+    expect lines.starts_with("a, position 1: floors +5 (bid 1 at 3 -> bid 1 at 8)\n")
+    expect lines.ends_with("1 auction: old revenue 3, new revenue 8, change +5\n")
+  })
+}
+
 test "compare prints no totals for input that it couldn't finish" with scenarios {
   with_tool(() => {
     outcome = run_command("compare", input: "{no_bids}\nnonsense")

@@ -3,8 +3,8 @@
 import ./admission { Entry }
 import ./auction { Money, Position, Sale, neutral_quality }
 
-// The ways in which the new rules differ from the old, in the order that they're switched. The two
-// that decide who the rival is come before the two that adjust its price by a unit or so.
+// The ways in which the new rules differ from the old, in the order that they're switched. Rounding
+// and ties come last, so that they aren't blamed for a price set by a rival that no longer counts.
 pub type Rule =
   | floors         // A deal's floor, and not the position's, is the least that the deal's bid pays.
   | deal_priority  // A rival of lower priority doesn't set the price.
