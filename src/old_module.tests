@@ -1,5 +1,5 @@
-import ./auction { Bid, max_money }
-import ./samples { Offers, bid, page, small_page, sold }
+import ./auction { Auction, Bid, Money, max_money }
+import ./samples { Floors, Offers, bid, page, small_page, sold }
 
 fn verdict_on(offer: Bid) -> Verdict { OldModule.screen(page([10], [offer]))[0] }
 
@@ -14,6 +14,52 @@ test "screening gives each of its reasons" {
   expect verdict_on(bid(1, "cy", 50, deal: "gold")) == :not_invited
 }
 
+test "a bid with several faults is refused for the first, in the order of NOTES.md" {
+  advertiser = each("ann", "cy", "zed")
+  category = each(none, "shoes", "betting")
+  quality = each(99, 100)
+  deal = each(none, "gold", "tin")
+  faults = [
+    (Verdict.unknown_advertiser, advertiser == "zed"),
+    (Verdict.blocked_category, category == "betting"),
+    (Verdict.low_quality, quality == 99),
+    (Verdict.unknown_deal, deal == "tin"),
+    (Verdict.not_invited, deal is not none and advertiser != "ann"),
+  ]
+
+  expected = faults.first_where(fault => fault.1)?.0 else Verdict.admitted
+  expect verdict_on(bid(1, advertiser, 50, quality, deal, category)) == expected
+}
+
+test "names match exactly" {
+  expect verdict_on(bid(1, each("Ann", "ann ", "an", "ann\0", ""), 50)) == :unknown_advertiser
+  expect verdict_on(bid(1, "ann", 50, deal: each("Gold", " gold", "gol"))) == :unknown_deal
+  expect verdict_on(bid(1, "ann", 50, category: each("Betting", "betting ", "bet"))) == :admitted
+}
+
+test "an invitation is to one deal, and doesn't list an advertiser" {
+  var auction = page(
+    [10],
+    [
+      bid(1, "ann", 50, deal: "gold"),
+      bid(2, "cy", 50, deal: "gold"),
+      bid(3, "cy", 50, deal: "silver"),
+      bid(4, "zed", 50, deal: "gold"),
+      bid(5, "ann", 50, deal: "level"),
+    ],
+  )
+  auction.deals[0].advertisers = ["Ann", "cy", "zed"]
+  auction.deals[2].advertisers = []
+  expect OldModule.screen(auction)
+    == [:not_invited, :admitted, :not_invited, :unknown_advertiser, :not_invited]
+}
+
+test "every blocked category counts, and a bid with no category is in none" {
+  bids = [bid(1, "ann", 50), bid(2, "ann", 50, category: ""), bid(3, "ann", 50, category: "cars")]
+  expect OldModule.screen(Auction { ..page([10], bids), blocked_categories: ["", "cars"] })
+    == [:admitted, :blocked_category, :blocked_category]
+}
+
 test "screening leaves floors to pricing" { expect verdict_on(bid(1, "ann", 0)) == :admitted }
 
 test "verdicts come in the order of the bids" {
@@ -25,6 +71,17 @@ test "verdicts come in the order of the bids" {
 test "a verdict doesn't depend on the other bids, or on their order" (offers: Offers) {
   auction = small_page([10], offers)
   expect OldModule.screen(auction) == auction.bids.map(offer => verdict_on(offer))
+}
+
+test "a verdict doesn't depend on amounts or floors" (
+  floors: Floors,
+  offers: Offers,
+  any_amount: Money,
+) {
+  var changed = small_page(floors, offers)
+  amount = each(0, any_amount, max_money)
+  for edit offer in changed.bids { offer.amount = amount }
+  expect OldModule.screen(changed) == OldModule.screen(small_page([10], offers))
 }
 
 test "a winner pays one more than the runner-up, or else the floor" {
