@@ -1,5 +1,5 @@
 // Has the old module screen an auction's bids, and looks up what ranking needs for those it admits.
-import ./auction { Auction, Bid, Deal, Money, Priority, Quality }
+import ./auction { Auction, Bid, Deal, Money, Priority, Quality, has_no_repeats }
 import ./old_module { OldModule, Verdict }
 
 // A bid that passed screening.
@@ -20,7 +20,11 @@ pub data Screened { entries: List<Entry>, refusals: List<Refusal> }
 // The old module admitted a bid whose advertiser or deal the auction doesn't list.
 pub data WronglyAdmitted { bid: Int }
 
-pub fn screen(auction: Auction) -> Screened { apply_verdicts(auction, OldModule.screen(auction)) }
+pub fn screen(auction: Auction) -> Screened {
+  claim if succeeds and has_no_repeats(auction) { result.entries.all_distinct(entry => entry.bid) }
+
+  apply_verdicts(auction, OldModule.screen(auction))
+}
 
 // Whether the entry has the bid's own numbers, its advertiser's place and its deal's terms.
 spec fn stands_for(entry: Entry, bid: Bid, auction: Auction) -> Bool {
@@ -35,6 +39,11 @@ spec fn stands_for(entry: Entry, bid: Bid, auction: Auction) -> Bool {
   has_terms
     and (entry.bid, entry.amount, entry.quality) == (bid.id, bid.amount, bid.quality)
     and auction.advertisers.get(entry.advertiser) == bid.advertiser
+}
+
+spec fn is_listed(bid: Bid, auction: Auction) -> Bool {
+  auction.advertisers.has(bid.advertiser)
+    and (bid.deal is none or any deal in auction.deals { bid.deal == deal.id })
 }
 
 fn apply_verdicts(auction: Auction, verdicts: [Verdict]) -> Screened {
@@ -57,10 +66,32 @@ fn apply_verdicts(auction: Auction, verdicts: [Verdict]) -> Screened {
     }
   }
 
+  // Both lists keep the order of arrival, which the old rules' ties depend on, and lose no bid.
+  spec everyone = range_list(0, verdicts.size)
+  claim if succeeds {
+    result.entries.map(entry => entry.bid)
+      == everyone.filter(at => verdicts[at] == :admitted).map(at => auction.bids[at].id)
+  }
+
+  claim if succeeds {
+    result.refusals == everyone
+      .filter(at => verdicts[at] != :admitted)
+      .map(at => Refusal { bid: auction.bids[at].id, verdict: verdicts[at] })
+  }
+
+  claim if succeeds and has_no_repeats(auction) { result.entries.all_distinct(entry => entry.bid) }
+
+  // It fails only if the old module admitted a bid that can't be ranked.
+  claim if fails {
+    any at, bid in auction.bids { verdicts[at] == :admitted and not is_listed(bid, auction) }
+  }
+
   deals = Map.of(auction.deals, deal => (deal.id, deal))
+  prove every deal in auction.deals { deals.has(deal.id) }
   var places = Map<Text, Size>()
   for place, name in auction.advertisers {
     invariant every known, index in places { auction.advertisers.get(index) == known }
+    invariant every earlier in auction.advertisers[..place] { places.has(earlier) }
 
     places[name] = place
   }

@@ -56,7 +56,19 @@ pub Repeat is Shown {
   }
 }
 
+pub spec fn has_no_repeats(auction: Auction) -> Bool {
+  auction.advertisers.all_distinct(name => name)
+    and auction.deals.all_distinct(deal => deal.id)
+    and auction.bids.all_distinct(bid => bid.id)
+}
+
 pub fn parse(line: [u8]) -> Auction {
+  // A line that decodes is accepted, as it is, exactly if nothing in it is repeated.
+  claim if succeeds { has_no_repeats(result) }
+  claim if json.decode_strict<Auction>(line) returns decoded {
+    if has_no_repeats(decoded) { succeeds and result == decoded } else { fails Repeat }
+  }
+
   // An unknown field is refused, since a misspelled "deal" or "quality" would change a price.
   auction = json.decode_strict<Auction>(line)
   if first_repeat(auction.advertisers) is some(name) { fail Repeat.advertiser(name) }
@@ -66,8 +78,14 @@ pub fn parse(line: [u8]) -> Auction {
 }
 
 fn first_repeat<T: Key + Copy>(items: [T]) -> T? {
+  claim (result is none) == items.all_distinct(item => item)
+
   var seen = Set<T>()
-  for item in items {
+  for at, item in items {
+    invariant items[..at].all_distinct(item => item)
+    invariant every known in seen { items[..at].has(known) }
+    invariant every earlier in items[..at] { seen.has(earlier) }
+
     if seen.has(item) { return item }
     seen.add(item)
   }

@@ -43,6 +43,10 @@ table Exit     | code: u8 {
 
 type Failure { exit: Exit, message: LogLine }
 
+// What guarantees.stet supposes of its input is true of every auction that a command runs.
+claim before admission.screen(page) { auction.has_no_repeats(page) }
+claim before clearing.clear(_, entries) { entries.all_distinct(entry => entry.bid) }
+
 fn main() -> u8 {
   command = cli.read<Command>("clearing") catch e { return cli.report(e) }
   run(command) catch failure {

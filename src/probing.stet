@@ -1,7 +1,7 @@
 // Tests a price from the outside. The whole auction is run again, screening included, with the
 // winning bid set to one unit below the price, to the price, and to one unit above it.
 import ./admission
-import ./auction { Auction, Bid, Money, Sale }
+import ./auction { Auction, Bid, Money, Sale, has_no_repeats }
 import ./clearing
 import ./old_module { OldModule }
 
@@ -68,6 +68,8 @@ fn outcome(engine: Engine, auction: Auction, winner: Bid, position: Size, amount
 // The winner keeps its place in the order of arrival, which the old module's ties depend on. Its
 // advertiser's other bids are withdrawn, since they mustn't count toward its price.
 fn rebid(auction: Auction, winner: Bid, amount: Money) -> Auction {
+  claim if has_no_repeats(auction) { has_no_repeats(result) }
+
   bids = auction.bids.filter_map(bid => {
     if bid.id == winner.id { return Bid { ..bid, amount } }
     if bid.advertiser == winner.advertiser { none } else { bid }
