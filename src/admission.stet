@@ -22,12 +22,30 @@ pub data WronglyAdmitted { bid: Int }
 
 pub fn screen(auction: Auction) -> Screened {
   claim if succeeds and has_no_repeats(auction) { result.entries.all_distinct(entry => entry.bid) }
+  claim every admitted: List<Int> {
+    if succeeds and old_module.has_admitted_just(admitted) {
+      are_entries(result.entries, auction, admitted)
+    }
+  }
 
   apply_verdicts(auction, OldModule.screen(auction))
 }
 
+// Whether the entries stand for the auction's bids whose ids are in `admitted`, and for no others.
+pub spec fn are_entries(entries: [Entry], auction: Auction, admitted: [Int]) -> Bool {
+  has_no_others = every entry in entries {
+    any bid in auction.bids { admitted.has(bid.id) and stands_for(entry, bid, auction) }
+  }
+
+  has_no_others and every bid in auction.bids {
+    if admitted.has(bid.id) {
+      any entry in entries { stands_for(entry, bid, auction) }
+    }
+  }
+}
+
 // Whether the entry has the bid's own numbers, its advertiser's place and its deal's terms.
-spec fn stands_for(entry: Entry, bid: Bid, auction: Auction) -> Bool {
+pub spec fn stands_for(entry: Entry, bid: Bid, auction: Auction) -> Bool {
   has_terms = if bid.deal is some(id) {
     any deal in auction.deals {
       deal.id == id and entry.priority == deal.priority and entry.deal_floor == deal.floor

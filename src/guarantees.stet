@@ -1,10 +1,10 @@
-// Rules that compare two runs of an auction. Nothing here is built into the program.
+// Rules that compare two runs of ranking and pricing. Nothing here is built into the program.
 import ./admission { Entry }
 import ./auction { Money, Position }
 import ./clearing { Award, clear }
 import ./rules { is_outcome, is_right }
 
-// `auction.parse` refuses an auction that repeats a bid's id.
+// auction_guarantees.stet shows this of the entries of any auction that `auction.parse` accepts.
 pub spec fn has_unique_ids(entries: [Entry]) -> Bool {
   every a in entries {
     every b in entries {
@@ -19,7 +19,9 @@ pub spec fn has_won(entry: Entry, awards: [Award?]) -> Bool {
 
 // The order of the bids changes no winner and no price.
 pub proof fn order_is_ignored(positions: [Position], entries: [Entry], shuffled: [Entry]) {
-  require has_unique_ids(entries), is_permutation(entries, shuffled)
+  require has_unique_ids(entries)
+  require every entry in entries { shuffled.has(entry) }
+  require every entry in shuffled { entries.has(entry) }
   claim clear(positions, entries) == clear(positions, shuffled)
 
   first = clear(positions, entries)

@@ -19,3 +19,14 @@ pub port OldModule {
   run(auction: Auction) readonly -> List<Sale?>
     guarded claim result.size == auction.positions.size
 }
+
+// Whether every screening so far admitted just the bids whose ids are in `admitted`. Nothing can be
+// proved of Go code, so a claim about several runs of one auction has this as its condition. It's
+// true of them if a verdict doesn't depend on the amount or the other bids, which is tested.
+pub spec fn has_admitted_just(admitted: [Int]) -> Bool {
+  every OldModule.screen(auction) returned verdicts { admits_just(admitted, auction, verdicts) }
+}
+
+pub spec fn admits_just(admitted: [Int], auction: Auction, verdicts: [Verdict]) -> Bool {
+  every at, bid in auction.bids { (verdicts.get(at) == :admitted) == admitted.has(bid.id) }
+}
