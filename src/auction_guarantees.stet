@@ -4,7 +4,7 @@
 // `auction.parse` claims `has_no_repeats`, and `admission.screen` claims `are_entries`. Two runs
 // share one list of `admitted` ids, which supposes that screening judges each bid alone.
 import ./admission { Entry, are_entries, stands_for }
-import ./auction { Auction, Bid, has_no_repeats }
+import ./auction { Auction, Bid, Money, Sale, has_no_repeats }
 import ./clearing { Award, clear }
 import ./guarantees { has_unique_ids }
 
@@ -131,13 +131,145 @@ pub proof fn refused_bids_are_ignored(
   guarantees.order_is_ignored(auction.positions, entries, other_entries)
 }
 
-pub proof fn ids_are_unique(auction: Auction, admitted: [Int], entries: [Entry]) {
+// Whether these are the new rules' sales for the auction, when screening admits the given ids.
+pub spec fn are_sales(sales: [Sale?], auction: Auction, admitted: [Int]) -> Bool {
+  any entries: List<Entry> {
+    are_entries(entries, auction, admitted)
+      and are_awarded(sales, clear(auction.positions, entries))
+  }
+}
+
+spec fn are_awarded(sales: [Sale?], awards: [Award?]) -> Bool {
+  sales.size == awards.size and every at, award in awards {
+    sales[at]?.bid == award?.winner.bid and sales[at]?.price == award?.price
+  }
+}
+
+// Whether `changed` is the auction with the winner's bid at another amount, and without its
+// advertiser's other bids.
+pub spec fn is_rebid(changed: Auction, auction: Auction, winner: Bid, amount: Money) -> Bool {
+  rebid = Bid { ..winner, amount }
+  has_no_others = every bid in changed.bids {
+    bid == rebid or (auction.bids.has(bid) and bid.advertiser != winner.advertiser)
+  }
+
+  differ_only_in_bids(auction, changed)
+    and changed.bids.has(rebid)
+    and has_no_others
+    and every bid in auction.bids { bid.advertiser == winner.advertiser or changed.bids.has(bid) }
+}
+
+pub spec fn holds(id: Int, position: Int, sales: [Sale?]) -> Bool {
+  any at, sale in sales { at <= position and sale?.bid == id }
+}
+
+// Whether the bid wins this position at this price, under the new rules.
+pub spec fn pays(winner: Bid, price: Int, at: Int, auction: Auction, admitted: [Int]) -> Bool {
+  any entries: List<Entry> {
+    are_entries(entries, auction, admitted)
+      and is_sold(winner, price, at, clear(auction.positions, entries))
+  }
+}
+
+spec fn is_sold(winner: Bid, price: Int, at: Int, awards: [Award?]) -> Bool {
+  0 <= at < awards.size
+    and awards[at] is some(won)
+    and won.winner.bid == winner.id
+    and won.price == price
+}
+
+// A winner that bids any other amount, with its advertiser's other bids withdrawn, wins its
+// position or a better one exactly if that amount is at least its price.
+pub proof fn rebid_holds_from_the_price_up(
+  auction: Auction,
+  at: Size,
+  winner: Bid,
+  amount: Money,
+  changed: Auction,
+  changed_sales: [Sale?],
+) {
+  require has_no_repeats(auction),
+    auction.bids.has(winner),
+    is_rebid(changed, auction, winner, amount)
+  claim every admitted: List<Int> {
+    every price: Money {
+      if pays(winner, price, at, auction, admitted)
+          and are_sales(changed_sales, changed, admitted) {
+        holds(winner.id, at, changed_sales) == (amount >= price)
+      }
+    }
+  } by {
+    prove every entries: List<Entry> {
+      every changed_entries: List<Entry> {
+        if are_entries(entries, auction, admitted)
+            and is_sold(winner, price, at, clear(auction.positions, entries))
+            and are_entries(changed_entries, changed, admitted)
+            and are_awarded(changed_sales, clear(changed.positions, changed_entries)) {
+          holds(winner.id, at, changed_sales) == (amount >= price)
+        }
+      }
+    } by {
+      if clear(auction.positions, entries)[at] is some(won) {
+        rebid = Entry { ..won.winner, amount }
+        rebid_changes_one_entry(
+          auction, admitted, entries, winner, won.winner, amount, changed, changed_entries,
+        )
+        ids_are_unique(auction, admitted, entries)
+        guarantees.price_is_the_least_that_holds(
+          auction.positions, entries, at, won, rebid, changed_entries,
+        )
+      }
+    }
+  }
+}
+
+// These are the entries that `price_is_the_least_that_holds` asks for.
+proof fn rebid_changes_one_entry(
+  auction: Auction,
+  admitted: [Int],
+  entries: [Entry],
+  winner: Bid,
+  won: Entry,
+  amount: Money,
+  changed: Auction,
+  changed_entries: [Entry],
+) {
+  require has_no_repeats(auction), are_entries(entries, auction, admitted)
+  require auction.bids.has(winner), entries.has(won), won.bid == winner.id
+  require is_rebid(changed, auction, winner, amount),
+    are_entries(changed_entries, changed, admitted)
+  claim changed_entries.has(Entry { ..won, amount })
+  claim every entry in changed_entries {
+    entry == Entry { ..won, amount } or (entries.has(entry) and entry.advertiser != won.advertiser)
+  }
+
+  claim every entry in entries {
+    entry.advertiser == won.advertiser or changed_entries.has(entry)
+  }
+
+  prove admitted.has(winner.id) and stands_for(won, winner, auction)
+  prove stands_for(Entry { ..won, amount }, Bid { ..winner, amount }, changed)
+
+  prove every entry in entries {
+    entry.advertiser == won.advertiser or changed_entries.has(entry)
+  } by {
+    entry_is_kept(entry, auction, admitted, changed, changed_entries)
+  }
+
+  prove every entry in changed_entries {
+    entry == Entry { ..won, amount } or (entries.has(entry) and entry.advertiser != won.advertiser)
+  } by {
+    entry_is_kept(entry, changed, admitted, auction, entries)
+  }
+}
+
+proof fn ids_are_unique(auction: Auction, admitted: [Int], entries: [Entry]) {
   require has_no_repeats(auction), are_entries(entries, auction, admitted)
   claim has_unique_ids(entries)
 }
 
 // If an entry's bid is in the other auction too, the entry is among that one's.
-pub proof fn entry_is_kept(
+proof fn entry_is_kept(
   entry: Entry,
   auction: Auction,
   admitted: [Int],

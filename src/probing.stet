@@ -1,9 +1,10 @@
 // Tests a price from the outside. The whole auction is run again, screening included, with the
 // winning bid set to one unit below the price, to the price, and to one unit above it.
 import ./admission
-import ./auction { Auction, Bid, Money, Sale, has_no_repeats }
+import ./auction { Auction, Bid, Money, Sale, has_no_repeats, max_money }
+import ./auction_guarantees { are_sales, is_rebid, pays }
 import ./clearing
-import ./old_module { OldModule }
+import ./old_module { OldModule, has_admitted_just }
 
 pub table Engine | label: Str {
   old_module     | "old"
@@ -11,6 +12,13 @@ pub table Engine | label: Str {
 }
 
 fn Engine.run(self, auction: Auction) -> List<Sale?> {
+  proved require has_no_repeats(auction)
+  claim every admitted: List<Int> {
+    if succeeds and self == :new_rules and has_admitted_just(admitted) {
+      are_sales(result, auction, admitted)
+    }
+  }
+
   match self {
     :old_module => OldModule.run(auction)
     :new_rules => clearing.sales(auction.positions, admission.screen(auction).entries)
@@ -39,10 +47,42 @@ table judge(below: Outcome, at: Outcome, above: Outcome) -> Finding {
   _      | _      | _      => :too_low
 }
 
+// Whether every sale has a probe at its position and price, and there are no other probes.
+spec fn are_probes_of(probes: [Probe], sales: [Sale?]) -> Bool {
+  probes.size == sales.count(sale => sale is not none) and every at, sale in sales {
+    if sale is some(sold) {
+      any found in probes { found.position == at and found.price == sold.price }
+    }
+  }
+}
+
 // Returns a probe of each price that the engine sets.
 pub fn probe(engine: Engine, auction: Auction) -> List<Probe> {
+  proved require has_no_repeats(auction)
+
+  claim if succeeds {
+    any Engine.run(ran, asked) returned sales {
+      ran == engine and asked == auction and are_probes_of(result, sales)
+    }
+  }
+
+  // As long as screening keeps its verdicts, every new price is found to be exact.
+  claim every admitted: List<Int> {
+    if succeeds and engine == :new_rules and has_admitted_just(admitted) {
+      every found in result { found.finding() == :exact }
+    }
+  }
+
+  sales = engine.run(auction)
   var probes = List<Probe>()
-  for position, sale in engine.run(auction) {
+  for position, sale in sales {
+    invariant are_probes_of(probes, sales[..position])
+    invariant every admitted: List<Int> {
+      if engine == :new_rules and has_admitted_just(admitted) {
+        every found in probes { found.finding() == :exact }
+      }
+    }
+
     Sale { bid, price } = sale else continue
     winner = auction.bids.first_where(offer => offer.id == bid)
       else panic("a sale names one of its auction's bids")
@@ -60,15 +100,42 @@ pub fn probe(engine: Engine, auction: Auction) -> List<Probe> {
 }
 
 fn outcome(engine: Engine, auction: Auction, winner: Bid, position: Size, amount: Int) -> Outcome {
+  proved require has_no_repeats(auction), auction.bids.has(winner)
+  claim if succeeds {
+    (result == :out_of_range) == (amount < 0 or amount > max_money)
+  }
+
+  // Under the new rules, any amount holds exactly if it's at least the winner's price.
+  claim every admitted: List<Int> {
+    if succeeds
+        and engine == :new_rules
+        and result != :out_of_range
+        and has_admitted_just(admitted) {
+      every price: Money {
+        if pays(winner, price, position, auction, admitted) {
+          (result == :holds) == (amount >= price)
+        }
+      }
+    }
+  }
+
   offered = Money.of(amount) else return :out_of_range
-  sales = engine.run(rebid(auction, winner, offered))
+  changed = rebid(auction, winner, offered)
+  sales = engine.run(changed)
+  proof auction_guarantees.rebid_holds_from_the_price_up(
+    auction, position, winner, offered, changed, sales,
+  )
   if sales[..position + 1].any(sale => sale?.bid == winner.id) { :holds } else { :loses }
 }
 
 // The winner keeps its place in the order of arrival, which the old module's ties depend on. Its
 // advertiser's other bids are withdrawn, since they mustn't count toward its price.
 fn rebid(auction: Auction, winner: Bid, amount: Money) -> Auction {
-  claim if has_no_repeats(auction) { has_no_repeats(result) }
+  proved require has_no_repeats(auction), auction.bids.has(winner)
+  claim has_no_repeats(result) and is_rebid(result, auction, winner, amount)
+
+  // Screening's settings stay as they were too.
+  claim Auction { ..result, bids: auction.bids } == auction
 
   bids = auction.bids.filter_map(bid => {
     if bid.id == winner.id { return Bid { ..bid, amount } }

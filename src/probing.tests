@@ -1,4 +1,3 @@
-import ./auction { max_money }
 import ./samples { Floors, Offers, bid, page, small_page }
 
 test judge {
