@@ -2,6 +2,8 @@
 // the new code can do. It only explains prices, and nobody is charged by it.
 import ./admission { Entry }
 import ./auction { Money, Position, Sale, neutral_quality }
+import ./clearing { Award, clear }
+import ./rules
 
 // The ways in which the new rules differ from the old, in the order that they're switched. Rounding
 // and ties come last, so that they aren't blamed for a price set by a rival that no longer counts.
@@ -12,7 +14,24 @@ pub type Rule =
   | rounding       // Scores aren't rounded.
   | ties           // Ties follow the declared order, and whoever would win one pays no extra unit.
 
+pub spec fn are_all(new_rules: [Rule]) -> Bool {
+  every rule: Rule { new_rules.has(rule) }
+}
+
+spec fn is_ranked(entries: [Entry]) -> Bool {
+  every j in 0..entries.size {
+    every i in 0..j { not rules.beats(entries[j], entries[j].amount, entries[i]) }
+  }
+}
+
 pub fn run(positions: [Position], entries: [Entry], new_rules: [Rule]) -> List<Sale?> {
+  spec is_new = are_all(new_rules) and entries.all_distinct(entry => entry.bid)
+  spec awards = clear(positions, entries)
+  claim result.size == positions.size
+
+  // With every rule new, the replay gives the new sales.
+  claim if is_new { result == clearing.sales(positions, entries) }
+
   // The sort is stable, so the old rule leaves ties in their order of arrival.
   var ranked = entries.sorted_by(entry => {
     tie = if new_rules.has(:ties) { tie_order(entry) } else { (0, 0) }
@@ -20,8 +39,34 @@ pub fn run(positions: [Position], entries: [Entry], new_rules: [Rule]) -> List<S
   })
 
   var sales = List<Sale?>()
-  for position in positions {
+  for at, position in positions {
+    invariant sales.size == at
+    invariant if is_new { is_ranked(ranked) }
+    invariant if is_new {
+      every entry in ranked {
+        entries.has(entry) and rules.is_unplaced(entry.advertiser, awards[..at])
+      }
+    }
+
+    invariant if is_new {
+      every entry in entries {
+        if rules.is_unplaced(entry.advertiser, awards[..at]) { ranked.has(entry) }
+      }
+    }
+
+    invariant if is_new {
+      every i in 0..at {
+        sales[i]?.bid == awards[i]?.winner.bid and sales[i]?.price == awards[i]?.price
+      }
+    }
+
     contenders = ranked.filter(entry => entry.amount >= (entry.deal_floor else position.floor))
+    prove rules.is_right(awards[at], position, entries, awards[..at])
+    prove if is_new { is_ranked(contenders) }
+    proof if is_new {
+      first_contender_wins(awards[at], position, entries, awards[..at], contenders)
+    }
+
     if contenders.first() is some(winner) {
       sales.push(Sale {
         bid: winner.bid,
@@ -37,7 +82,54 @@ pub fn run(positions: [Position], entries: [Entry], new_rules: [Rule]) -> List<S
   sales
 }
 
+// Whether this is the least that meets the floor and beats every other advertiser among the losers.
+spec fn is_least(least: Int, position: Position, winner: Entry, losers: [Entry]) -> Bool {
+  are_behind = every loser in losers { not rules.beats(loser, loser.amount, winner) }
+  are_behind
+    and least <= winner.amount
+    and is_enough(least, position, winner, losers)
+    and not is_enough(least - 1, position, winner, losers)
+}
+
+spec fn is_enough(amount: Int, position: Position, winner: Entry, losers: [Entry]) -> Bool {
+  amount >= rules.floor_of(winner, position) and every loser in losers {
+    loser.advertiser == winner.advertiser or rules.beats(winner, amount, loser)
+  }
+}
+
+proof fn first_contender_wins(
+  award: Award?,
+  position: Position,
+  entries: [Entry],
+  earlier: [Award?],
+  contenders: [Entry],
+) {
+  require entries.all_distinct(entry => entry.bid),
+    rules.is_right(award, position, entries, earlier)
+  require is_ranked(contenders)
+  require every entry in contenders {
+    entries.has(entry) and rules.contends(entry, position, earlier)
+  }
+
+  require every entry in entries {
+    if rules.contends(entry, position, earlier) { contenders.has(entry) }
+  }
+
+  claim contenders.first() == award?.winner
+  claim if award is some(won) {
+    contenders.size > 0
+      and is_ranked(contenders[1..])
+      and is_least(won.price, position, won.winner, contenders[1..])
+  }
+}
+
 fn price(position: Position, winner: Entry, losers: [Entry], new_rules: [Rule]) -> Money {
+  claim every least: Money {
+    if are_all(new_rules) and is_ranked(losers) and is_least(least, position, winner, losers) {
+      result == least
+    }
+  }
+
   floor = if new_rules.has(:floors) {
     winner.deal_floor else position.floor
   } else {

@@ -1,6 +1,5 @@
 import ./admission
 import ./auction { Auction, max_money }
-import ./clearing
 import ./made_up
 import ./old_module { OldModule }
 import ./samples { Floors, Offers, bid, page, small_page }
