@@ -33,30 +33,123 @@ spec fn net_of(changes: [Change]) -> Int {
   changes.sum(change => price_of(change.after) - price_of(change.before))
 }
 
+// Whether the change is a real difference between these two lists of sales.
+spec fn is_between(change: Change, before: [Sale?], after: [Sale?]) -> Bool {
+  change.position < before.size
+    and change.position < after.size
+    and change.before == before[change.position]
+    and change.after == after[change.position]
+    and change.before != change.after
+}
+
+// Whether the changes that have this cause are the differences between the two, each listed once.
+spec fn lists(changes: [Change], cause: Cause, before: [Sale?], after: [Sale?]) -> Bool {
+  opaque
+  are_real = every change in changes {
+    if change.cause == cause { is_between(change, before, after) }
+  }
+
+  are_real and every at in 0..before.size {
+    changes.count(change => change.cause == cause and change.position == at)
+      == if before.get(at) == after.get(at) { 0 } else { 1 }
+  }
+}
+
+// Whether each of the first `count` rules is the cause of just the changes at its own step.
+spec fn are_attributed(
+  changes: [Change],
+  count: Int,
+  positions: [Position],
+  entries: [Entry],
+) -> Bool {
+  every step, rule in Rule.all {
+    if step < count {
+      lists(
+        changes,
+        :rule(rule),
+        replay.run(positions, entries, Rule.all[..step]),
+        replay.run(positions, entries, Rule.all[..step + 1]),
+      )
+    }
+  }
+}
+
 pub fn compare(positions: [Position], entries: [Entry], old_sales: [Sale?]) -> Comparison {
   require old_sales.size == positions.size
   claim result.old_sales == old_sales and result.new_sales == clearing.sales(positions, entries)
 
+  // A rule gets just the changes that come of switching it, once those above it are switched.
+  claim are_attributed(result.changes, Rule.all.size, positions, entries)
+
+  // A change is unexplained just where the old module departs from the old rules.
+  claim if entries.all_distinct(entry => entry.bid) {
+    lists(result.changes, :unexplained, old_sales, replay.run(positions, entries, []))
+  }
+
   var changes = List<Change>(), sales = replay.run(positions, entries, [])
+  spec start = sales
   changes += differences(:unexplained, old_sales, sales)
   for step, rule in Rule.all {
+    invariant sales == replay.run(positions, entries, Rule.all[..step])
+    invariant lists(changes, :unexplained, old_sales, start)
+    invariant every change in changes {
+      if change.cause is :rule(earlier) { Int(earlier) < step }
+    }
+
+    invariant are_attributed(changes, step, positions, entries)
+
     switched = replay.run(positions, entries, Rule.all[..step + 1])
+    proof causes_stay_apart(changes, differences(:rule(rule), sales, switched))
     changes += differences(:rule(rule), sales, switched)
     sales = switched
   }
 
   new_sales = clearing.sales(positions, entries)
+  prove replay.are_all(Rule.all)
+  proof causes_stay_apart(changes, differences(:unexplained, sales, new_sales))
   changes += differences(:unexplained, sales, new_sales)
+  prove are_attributed(changes, Rule.all.size, positions, entries)
+  spec unsorted = changes
   changes.sort_by(change => change.position)
+  proof order_is_ignored(unsorted, changes)
   Comparison { old_sales, new_sales, changes }
+}
+
+proof fn causes_stay_apart(first: [Change], second: [Change]) {
+  claim every cause: Cause {
+    every before: List<Sale?> {
+      every after: List<Sale?> {
+        if (lists(first, cause, before, after) and second.all(change => change.cause != cause))
+            or (lists(second, cause, before, after)
+              and first.all(change => change.cause != cause)) {
+          lists(first + second, cause, before, after)
+        }
+      }
+    }
+  }
+}
+
+proof fn order_is_ignored(changes: [Change], sorted: [Change]) {
+  require is_permutation(changes, sorted)
+  claim every cause: Cause {
+    every before: List<Sale?> {
+      every after: List<Sale?> {
+        if lists(changes, cause, before, after) { lists(sorted, cause, before, after) }
+      }
+    }
+  }
 }
 
 fn differences(cause: Cause, before: [Sale?], after: [Sale?]) -> List<Change> {
   require before.size == after.size
   claim net_of(result) == takings(after) - takings(before)
+  claim lists(result, cause, before, after) and every change in result { change.cause == cause }
 
   var changes = List<Change>()
   for position in 0..before.size {
+    invariant every change in changes { change.cause == cause and change.position < position }
+    invariant lists(changes, cause, before[..position], after[..position])
+
     if before[position] != after[position] {
       changes.push(Change { position, cause, before: before[position], after: after[position] })
     }
@@ -84,9 +177,24 @@ pub fn Totals.new() -> Totals { Totals {} }
 
 pub fn Totals.tally(self, cause: Cause) -> Tally { @by_cause.get(cause) else Tally {} }
 
+spec fn has_grown_by(changes: [Change], cause: Cause, before: Tally, after: Tally) -> Bool {
+  own = changes.filter(change => change.cause == cause)
+  after.changes == before.changes + own.size
+    and after.gained
+      == before.gained + own.sum(change => max(price_of(change.after) - price_of(change.before), 0))
+    and after.lost
+      == before.lost + own.sum(change => max(price_of(change.before) - price_of(change.after), 0))
+}
+
 pub fn Totals.add(edit self, comparison: Comparison) {
   claim @old_revenue == old @old_revenue + takings(comparison.old_sales)
   claim @new_revenue == old @new_revenue + takings(comparison.new_sales)
+  claim @auctions == old @auctions + 1
+
+  // Each change is tallied under its own cause, as a gain or as a loss.
+  claim every cause: Cause {
+    has_grown_by(comparison.changes, cause, (old self).tally(cause), @tally(cause))
+  }
 
   @auctions += 1
   @old_revenue += revenue(comparison.old_sales)
@@ -94,6 +202,14 @@ pub fn Totals.add(edit self, comparison: Comparison) {
   for at, change in comparison.changes {
     invariant @by_cause.values().sum(tally => tally.gained - tally.lost)
       == old @new_revenue - old @old_revenue + net_of(comparison.changes[..at])
+    invariant every cause: Cause {
+      has_grown_by(
+        comparison.changes[..at],
+        cause,
+        (old self).tally(cause),
+        @by_cause.get(cause) else Tally {},
+      )
+    }
 
     edit tally = @by_cause.get_or_insert(change.cause, Tally {})
     tally.changes += 1
