@@ -3,6 +3,8 @@ import ./auction { Auction, Bid, Money }
 import ./old_module { OldModule }
 import ./samples { Floors, Offers, bid, page, small_page, sold }
 
+const primes = [101, 211, 307, 401, 503, 601, 701, 809, 907, 1009, 1103, 1201]
+
 fn compared(auction: Auction) -> Comparison {
   compare(auction.positions, admission.screen(auction).entries, OldModule.run(auction))
 }
@@ -48,6 +50,47 @@ test "a position's changes lead from its old sale to its new one" (floors: Floor
   }
 
   expect sales == comparison.new_sales
+}
+
+test "a rule isn't blamed in an auction that gives it nothing to do" (
+  floors: Floors,
+  offers: Offers,
+) {
+  var auction = small_page(floors, offers)
+  rule = each(Rule.all)
+  var seen = Set<Text>()
+  for at, edit offer in auction.bids {
+    match rule {
+      :floors => offer.deal = none
+      :deal_priority => offer.deal = offer.deal.map(_ => "level")
+      :own_bids => {
+        if seen.has(offer.advertiser) { offer.advertiser = "zed" }
+        seen.add(offer.advertiser)
+      }
+      :rounding => offer.quality = 1000 * (1 + at % 2)
+      // The qualities are primes above every amount, so no bid can match another's score.
+      :ties => (offer.amount, offer.quality) = (offer.amount + 1, primes[at])
+    }
+  }
+
+  expect compared(auction).changes.all(change => change.cause != :rule(rule))
+}
+
+test "changes are listed by position, and then by step" {
+  // Ann's deal wins first. Bo's price is then set by its own other bid, until that's switched.
+  bids = [bid(1, "ann", 90, deal: "gold"), bid(2, "bo", 60), bid(3, "bo", 30), bid(4, "cy", 20)]
+  expect compared(page([10, 10], bids)).changes.map(change => (change.position, change.cause))
+    == [(0, :rule(:deal_priority)), (1, :rule(:own_bids)), (1, :rule(:ties))]
+
+  // Here the later step changes the better position.
+  expect amounts([10, 10], [bid(1, "ann", 90, deal: "level"), bid(2, "bo", 50, deal: "level")])
+    == [(:rule(:ties), -1), (:rule(:floors), 10)]
+}
+
+test "changes that cancel out are all listed" {
+  // Bo scores 24.25, which was rounded down to 24. Ann's 97 at a quarter weight matches it exactly.
+  expect amounts([10], [bid(1, "ann", 200, 250), bid(2, "bo", 97, 250)])
+    == [(:rule(:rounding), 1), (:rule(:ties), -1)]
 }
 
 test "totals keep gains and losses apart" {
