@@ -1,7 +1,7 @@
 // These tests run the real main, with the real Go module, on a simulated machine.
 import server/scenarios { CommandResult, run_command, start_command }
 import ./old_module { Verdict }
-import ./samples { sold }
+import ./samples { bid, page, sold }
 
 const examples: [u8] = embed "../examples/auctions.jsonl"
 const no_bids = `{"id":"a","positions":[{"floor":1}],"advertisers":[],"bids":[]}`
@@ -25,6 +25,47 @@ test "clear prints winners, prices, empty positions and refused bids" with scena
   })
 }
 
+test "clear shows the floor that applies to each winner, and each reason for a refusal"
+    with scenarios {
+  bids = [
+    bid(1, "cy", 30),
+    bid(2, "cy", 99, deal: "gold"),
+    bid(3, "bo", 90, deal: "gold"),
+    bid(4, "ann", 99, deal: "tin"),
+    bid(5, "ann", 99, quality: 99),
+    bid(6, "ann", 99, category: "betting"),
+    bid(7, "ann", 9),
+  ]
+
+  expected = """
+    home, position 1: bo pays 40 (bid 3 offered 90, floor 40)
+    home, position 2: cy pays 20 (bid 1 offered 30, floor 20)
+    home, position 3: ann pays 7 (bid 7 offered 9, floor 7)
+    home, bid 2: refused, not_invited
+    home, bid 4: refused, unknown_deal
+    home, bid 5: refused, low_quality
+    home, bid 6: refused, blocked_category
+
+    """
+  with_tool(() => {
+    expect run_command("clear", input: json.encode(page([50, 20, 7], bids)))
+      == CommandResult { stdout: expected }
+  })
+}
+
+test "each auction stands alone, even if it has another's id" with scenarios {
+  first = json.encode(page([10], [bid(1, "ann", 90), bid(2, "bo", 50)]))
+  second = json.encode(page([10], [bid(1, "ann", 30)]))
+  expected = """
+    home, position 1: ann pays 50 (bid 1 offered 90, floor 10)
+    home, position 1: ann pays 10 (bid 1 offered 30, floor 10)
+
+    """
+  with_tool(() => {
+    expect run_command("clear", input: "{first}\n{second}") == CommandResult { stdout: expected }
+  })
+}
+
 test "standard input is read, and blank lines are skipped" with scenarios {
   with_tool(() => {
     expect run_command(each("clear", "clear -"), input: "\n{no_bids}\r\n \n")
@@ -37,6 +78,20 @@ test "a name can't forge a line of output" with scenarios {
   with_tool(() => {
     expect run_command("clear", input: no_bids.replace(`"a"`, `"a\nb"`)).stdout
       == "a\u{fffd}b, position 1: empty\n"
+  })
+}
+
+test "no kind of line shows a name's control characters" with scenarios {
+  input = `{"id":"a\r\u001b","positions":[{"floor":1}],"advertisers":["x\n"],"bids":[`
+    + `{"id":1,"advertiser":"x\n","amount":9},{"id":2,"advertiser":"x\n","amount":5},`
+    + `{"id":3,"advertiser":"y","amount":5}]}`
+  name = "a\u{fffd}\u{fffd}"
+  with_tool(() => {
+    expect run_command("clear", input: input).stdout
+      == "{name}, position 1: x\u{fffd} pays 1 (bid 1 offered 9, floor 1)\n"
+        + "{name}, bid 3: refused, unknown_advertiser\n"
+    expect run_command("compare", input: input).stdout.starts_with("{name}, position 1: own_bids")
+    expect run_command("probe", input: input).stdout.starts_with("{name}, position 1: old price")
   })
 }
 
@@ -113,6 +168,37 @@ test "a gain is shown with its sign" with scenarios {
   })
 }
 
+test "compare shows each change's position, and a cause's gains apart from its losses"
+    with scenarios {
+  bids = [bid(1, "ann", 90, deal: "gold"), bid(2, "bo", 90, deal: "silver")]
+  expected = """
+    home, position 1: deal_priority -50 (bid 1 at 90 -> bid 1 at 40)
+    home, position 2: floors -5 (bid 2 at 10 -> bid 2 at 5)
+    home, position 1: floors +30 (bid 1 at 10 -> bid 1 at 40)
+    cause          changes  gained  lost  net
+    floors               2      30     5  +25
+    deal_priority        1       0    50  -50
+    own_bids             0       0     0    0
+    rounding             0       0     0    0
+    ties                 0       0     0    0
+    unexplained          0       0     0    0
+    2 auctions: old revenue 110, new revenue 85, change -25
+
+    """
+  input = "{json.encode(page([10, 10], bids))}\n{json.encode(page([10], bids[..1]))}"
+  with_tool(() => {
+    expect run_command("compare", input: input) == CommandResult { stdout: expected }
+  })
+}
+
+test "every command stops at a repeated bid id, and prints no totals" with scenarios {
+  input = json.encode(page([10], [bid(1, "ann", 90), bid(2, "bo", 50), bid(1, "cy", 70)]))
+  with_tool(() => {
+    expect run_command(each("clear", "compare", "probe"), input: "{input}\n{no_bids}")
+      == CommandResult { exit_code: 2, stderr: "clearing: line 1: two bids have the id 1\n" }
+  })
+}
+
 test "compare prints no totals for input that it couldn't finish" with scenarios {
   with_tool(() => {
     outcome = run_command("compare", input: "{no_bids}\nnonsense")
@@ -126,6 +212,15 @@ test "an unexplained change is shown, and fails the comparison" with scenarios {
     outcome = run_command("compare", input: no_bids)
     expect outcome.stdout.starts_with("a, position 1: unexplained -4 (bid 9 at 4 -> empty)\n")
     expect outcome.stderr == "clearing: no rule explains some of the changes\n"
+    expect outcome.exit_code == 1
+  })
+}
+
+test "an unexplained change fails the comparison even if it moves no money" with scenarios {
+  OldModule.run.answer_next([sold(9, 0)])
+  with_tool(() => {
+    outcome = run_command("compare", input: no_bids)
+    expect outcome.stdout.starts_with("a, position 1: unexplained 0 (bid 9 at 0 -> empty)\n")
     expect outcome.exit_code == 1
   })
 }
@@ -176,6 +271,22 @@ test "a new price that isn't exact fails the run" with scenarios {
     outcome = run_command("probe", input: input)
     expect outcome.stdout.contains("new price 3 is too_low (2 loses, 3 loses, 4 holds)")
     expect outcome.stderr == "clearing: a new price isn't the least that holds its position\n"
+    expect outcome.exit_code == 1
+  })
+}
+
+test "a new price that's too high or erratic fails the run too" with scenarios {
+  // The rival sets the price. Then screening refuses it below that price, or the winner above it.
+  both: List<Verdict> = [:admitted, :admitted]
+  finding = each("too_high", "erratic")
+  OldModule.screen.answer_next(both)
+  OldModule.screen.answer_next(if finding == "too_high" { [:admitted, :low_quality] } else { both })
+  OldModule.screen.answer_next(both)
+  OldModule.screen.answer_next(if finding == "erratic" { [:low_quality, :admitted] } else { both })
+  input = json.encode(page([10], [bid(1, "ann", 90), bid(2, "bo", 50)]))
+  with_tool(() => {
+    outcome = run_command("probe", input: input)
+    expect outcome.stdout.contains("new price 50 is {finding} (")
     expect outcome.exit_code == 1
   })
 }
