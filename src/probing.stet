@@ -37,7 +37,15 @@ pub type Finding =
   | too_low   // A bid of the price wouldn't hold it.
   | erratic   // A lower bid holds it where a higher one doesn't.
 
-pub fn Probe.finding(self) -> Finding { judge(@below, @at, @above) }
+pub fn Probe.finding(self) -> Finding {
+  claim (result == :exact) == (@below != :holds and @at == :holds and @above != :loses)
+  claim (result == :erratic)
+    == ((@below == :holds and @at != :holds) or (@at == :holds and @above == :loses))
+  claim if result == :too_high { @below == :holds }
+  claim if result == :too_low { @at != :holds }
+
+  judge(@below, @at, @above)
+}
 
 table judge(below: Outcome, at: Outcome, above: Outcome) -> Finding {
   _      | :holds | :loses => :erratic

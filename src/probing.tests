@@ -8,7 +8,9 @@ test judge {
   :loses, :loses, :holds        => :too_low
   :loses, :loses, :loses        => :too_low
   :holds, :loses, :holds        => :erratic
+  :holds, :loses, :loses        => :erratic
   :loses, :holds, :loses        => :erratic
+  :holds, :holds, :loses        => :erratic
 }
 
 fn old_findings(floors: [Money], bids: [Bid]) -> List<Finding> {
@@ -28,6 +30,19 @@ test "a probe keeps the order of arrival" {
 test "one unit more holds even if it wins a better position" {
   expect probe(:new_rules, page([11, 10], [bid(1, "ann", 10)]))
     == [Probe { position: 1, price: 10, below: :loses, at: :holds, above: :holds }]
+}
+
+test "a probe bids exactly one unit either side" {
+  // The old module charges the position's floor of 10, but the bid holds only from its deal's.
+  var auction = page([10], [bid(1, "ann", 90, deal: "gold")])
+  (floor, below, at, above) = each(
+    (9, Outcome.holds, Outcome.holds, Outcome.holds),
+    (10, Outcome.loses, Outcome.holds, Outcome.holds),
+    (11, Outcome.loses, Outcome.loses, Outcome.holds),
+    (12, Outcome.loses, Outcome.loses, Outcome.loses),
+  )
+  auction.deals[0].floor = floor
+  expect probe(:old_module, auction) == [Probe { position: 0, price: 10, below, at, above }]
 }
 
 test "an amount that nobody can bid isn't tried" {
