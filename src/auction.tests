@@ -40,6 +40,28 @@ test "a number out of range, or a misspelled field, is refused" {
   }
 }
 
+test "the ends of each range are accepted" {
+  (amount, quality) = each((0, 1), (1_000_000_000_000, 1_000_000))
+  id = each(Int.min_value(), Int.max_value())
+  offer = "\{\"id\":{id},\"advertiser\":\"ann\",\"amount\":{amount},\"quality\":{quality}}"
+  expect parse(line_with(bids: offer)).bids == [Bid { id, advertiser: "ann", amount, quality }]
+}
+
+test "a bad number or an unknown or repeated field is refused outside the bids too" {
+  (good, bad) = each(
+    (`"priority":1`, `"priority":-1`),
+    (`"floor":20`, `"floor":-1`),
+    (`"floor":20`, `"floor":1000000000001`),
+    (`"floor":10`, `"floor":1000000000001`),
+    (`"floor":10`, `"floor":10,"floor":5`),
+    (`"floor":10`, `"floor":10,"name":"top"`),
+    (`"priority":1`, `"priority":1,"flor":5`),
+    (`"id":"home"`, `"id":"home","min_quality":0`),
+    (`"id":"home"`, `"id":"home","blocked":["cars"]`),
+  )
+  expect parse(line_with().replace(good, bad)) fails json.Error { .. }
+}
+
 test "a repeat's message names it" {
   expect "{Repeat.deal("gold")}" == "deal gold is listed twice"
   expect "{Repeat.bid(7)}" == "two bids have the id 7"

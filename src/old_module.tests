@@ -94,6 +94,24 @@ test "the largest numbers don't overflow" {
   expect OldModule.run(page([10], bids)) == [sold(2, max_money - 6)]
 }
 
+test "the largest ids, priorities and floors reach the module whole" {
+  id = each(Int.min_value(), Int.max_value())
+  var auction = page(
+    [max_money - 1, 0],
+    [
+      bid(1, "bo", max_money, deal: "silver"),
+      bid(2, "bo", max_money - 1, 2000, deal: "level"),
+      bid(id, "ann", max_money - 2, deal: "gold"),
+    ],
+  )
+  auction.deals[0].priority = Int.max_value()
+  auction.deals[1].priority = 1
+  auction.deals[2].priority = 2
+  auction.deals[2].floor = max_money
+  expect OldModule.run(auction) == [sold(id, max_money - 2), sold(1, 0)]
+  expect OldModule.run(page([max_money - 1], [bid(1, "cy", max_money)])) == [sold(1, max_money - 1)]
+}
+
 // The rest are the habits that the new rules change.
 
 test "scores are rounded, so 50.4 ties with 50.0" {
@@ -102,6 +120,11 @@ test "scores are rounded, so 50.4 ties with 50.0" {
 
 test "a tie goes to the bid that arrived first" {
   expect OldModule.run(page([10], [bid(1, "cy", 50), bid(2, "ann", 50)])) == [sold(1, 50)]
+}
+
+test "a half is rounded up, and anything less is rounded down" {
+  expect OldModule.run(page([0], [bid(1, "bo", 90), bid(2, "ann", 1, 1500)])) == [sold(1, 3)]
+  expect OldModule.run(page([0], [bid(1, "bo", 90), bid(2, "ann", 1, 1499)])) == [sold(1, 2)]
 }
 
 test "an advertiser's own bid can be its runner-up" {
