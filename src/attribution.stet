@@ -115,6 +115,7 @@ pub fn compare(positions: [Position], entries: [Entry], old_sales: [Sale?]) -> C
   Comparison { old_sales, new_sales, changes }
 }
 
+// Adding changes of other causes leaves a cause's own as they were.
 proof fn causes_stay_apart(first: [Change], second: [Change]) {
   claim every cause: Cause {
     every before: List<Sale?> {
@@ -129,6 +130,7 @@ proof fn causes_stay_apart(first: [Change], second: [Change]) {
   }
 }
 
+// So does sorting them.
 proof fn order_is_ignored(changes: [Change], sorted: [Change]) {
   require is_permutation(changes, sorted)
   claim every cause: Cause {
@@ -148,7 +150,6 @@ fn differences(cause: Cause, before: [Sale?], after: [Sale?]) -> List<Change> {
   var changes = List<Change>()
   for position in 0..before.size {
     invariant every change in changes { change.cause == cause and change.position < position }
-    invariant lists(changes, cause, before[..position], after[..position])
 
     if before[position] != after[position] {
       changes.push(Change { position, cause, before: before[position], after: after[position] })

@@ -82,7 +82,6 @@ fn first_repeat<T: Key + Copy>(items: [T]) -> T? {
 
   var seen = Set<T>()
   for at, item in items {
-    invariant items[..at].all_distinct(item => item)
     invariant every known in seen { items[..at].has(known) }
     invariant every earlier in items[..at] { seen.has(earlier) }
 

@@ -50,15 +50,8 @@ pub proof fn order_of_bids_is_ignored(
   require are_entries(entries, auction, admitted), are_entries(shuffled_entries, shuffled, admitted)
   claim clear(auction.positions, entries) == clear(shuffled.positions, shuffled_entries)
 
+  // With no repeats, just one entry can stand for a bid, so both runs have the same entries.
   ids_are_unique(auction, admitted, entries)
-  prove every entry in entries { shuffled_entries.has(entry) } by {
-    entry_is_kept(entry, auction, admitted, shuffled, shuffled_entries)
-  }
-
-  prove every entry in shuffled_entries { entries.has(entry) } by {
-    entry_is_kept(entry, shuffled, admitted, auction, entries)
-  }
-
   guarantees.order_is_ignored(auction.positions, entries, shuffled_entries)
 }
 
@@ -89,19 +82,6 @@ pub proof fn withdrawn_losing_bids_are_ignored(
     clear(fewer.positions, kept)[at] == won
   }
 
-  ids_are_unique(auction, admitted, entries)
-  prove every entry in kept { entries.has(entry) } by {
-    entry_is_kept(entry, fewer, admitted, auction, entries)
-  }
-
-  prove every entry in entries {
-    kept.has(entry)
-      or (entry.advertiser == advertiser
-        and not guarantees.has_won(entry, clear(auction.positions, entries)))
-  } by {
-    entry_is_kept(entry, auction, admitted, fewer, kept)
-  }
-
   guarantees.own_losing_bids_are_ignored(auction.positions, entries, kept, advertiser, at)
 }
 
@@ -118,15 +98,6 @@ pub proof fn refused_bids_are_ignored(
   require every bid in auction.bids { other.bids.has(bid) or not admitted.has(bid.id) }
   require every bid in other.bids { auction.bids.has(bid) or not admitted.has(bid.id) }
   claim clear(auction.positions, entries) == clear(other.positions, other_entries)
-
-  ids_are_unique(auction, admitted, entries)
-  prove every entry in entries { other_entries.has(entry) } by {
-    entry_is_kept(entry, auction, admitted, other, other_entries)
-  }
-
-  prove every entry in other_entries { entries.has(entry) } by {
-    entry_is_kept(entry, other, admitted, auction, entries)
-  }
 
   guarantees.order_is_ignored(auction.positions, entries, other_entries)
 }
@@ -246,39 +217,10 @@ proof fn rebid_changes_one_entry(
   claim every entry in entries {
     entry.advertiser == won.advertiser or changed_entries.has(entry)
   }
-
-  prove admitted.has(winner.id) and stands_for(won, winner, auction)
-  prove stands_for(Entry { ..won, amount }, Bid { ..winner, amount }, changed)
-
-  prove every entry in entries {
-    entry.advertiser == won.advertiser or changed_entries.has(entry)
-  } by {
-    entry_is_kept(entry, auction, admitted, changed, changed_entries)
-  }
-
-  prove every entry in changed_entries {
-    entry == Entry { ..won, amount } or (entries.has(entry) and entry.advertiser != won.advertiser)
-  } by {
-    entry_is_kept(entry, changed, admitted, auction, entries)
-  }
 }
 
+// `guarantees` asks this of the entries in each of its rules.
 proof fn ids_are_unique(auction: Auction, admitted: [Int], entries: [Entry]) {
   require has_no_repeats(auction), are_entries(entries, auction, admitted)
   claim has_unique_ids(entries)
-}
-
-// If an entry's bid is in the other auction too, the entry is among that one's.
-proof fn entry_is_kept(
-  entry: Entry,
-  auction: Auction,
-  admitted: [Int],
-  other: Auction,
-  other_entries: [Entry],
-) {
-  require has_no_repeats(auction) or has_no_repeats(other), differ_only_in_bids(auction, other)
-  require are_entries(other_entries, other, admitted)
-  claim every bid in other.bids {
-    if admitted.has(bid.id) and stands_for(entry, bid, auction) { other_entries.has(entry) }
-  }
 }

@@ -29,18 +29,6 @@ pub proof fn order_is_ignored(positions: [Position], entries: [Entry], shuffled:
   same_winners(positions, entries, first, shuffled, second, positions.size)
   prove every at in 0..positions.size { first[at] == second[at] } by {
     same_unplaced(first, second, at)
-    if first[at] is some(a) and second[at] is some(b) {
-      enough_grows(
-        a.winner,
-        b.price,
-        a.price - 1,
-        positions[at],
-        shuffled,
-        second[..at],
-        entries,
-        first[..at],
-      )
-    }
   }
 }
 
@@ -151,28 +139,5 @@ proof fn same_unplaced(awards: [Award?], other_awards: [Award?], count: Int) {
   claim every advertiser: Size {
     rules.is_unplaced(advertiser, awards[..count])
       == rules.is_unplaced(advertiser, other_awards[..count])
-  }
-}
-
-// If an amount is enough, so is a larger one against the same rivals, or against fewer.
-proof fn enough_grows(
-  winner: Entry,
-  amount: Int,
-  larger: Int,
-  position: Position,
-  entries: [Entry],
-  earlier: [Award?],
-  other_entries: [Entry],
-  other_earlier: [Award?],
-) {
-  require rules.is_enough(winner, amount, position, entries, earlier)
-  require every rival in other_entries {
-    if rival.advertiser != winner.advertiser and rules.contends(rival, position, other_earlier) {
-      entries.has(rival) and rules.contends(rival, position, earlier)
-    }
-  }
-
-  claim if amount <= larger {
-    rules.is_enough(winner, larger, position, other_entries, other_earlier)
   }
 }

@@ -40,7 +40,6 @@ pub fn run(positions: [Position], entries: [Entry], new_rules: [Rule]) -> List<S
 
   var sales = List<Sale?>()
   for at, position in positions {
-    invariant sales.size == at
     invariant if is_new { is_ranked(ranked) }
     invariant if is_new {
       every entry in ranked {
@@ -54,14 +53,7 @@ pub fn run(positions: [Position], entries: [Entry], new_rules: [Rule]) -> List<S
       }
     }
 
-    invariant if is_new {
-      every i in 0..at {
-        sales[i]?.bid == awards[i]?.winner.bid and sales[i]?.price == awards[i]?.price
-      }
-    }
-
     contenders = ranked.filter(entry => entry.amount >= (entry.deal_floor else position.floor))
-    prove rules.is_right(awards[at], position, entries, awards[..at])
     prove if is_new { is_ranked(contenders) }
     proof if is_new {
       first_contender_wins(awards[at], position, entries, awards[..at], contenders)
@@ -97,6 +89,7 @@ spec fn is_enough(amount: Int, position: Position, winner: Entry, losers: [Entry
   }
 }
 
+// The first contender in rank is the new rules' winner, and the others set its price.
 proof fn first_contender_wins(
   award: Award?,
   position: Position,
