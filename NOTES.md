@@ -17,13 +17,14 @@ SPEC.md is a short brief, so these were decided here. The owner may want another
 5. A position goes to the best bid that may have it, by deal priority and then by exact score, and stays empty only if there's none.
 6. A bid that the old module screens out neither wins nor sets a price.
 7. The changes by cause add up to exactly the new revenue less the old.
+8. Screening judges each bid alone: its verdict doesn't depend on the bid's amount, or on the other bids. Rules 2, 3, 4 and 6 rely on this.
 
 ## Other rules
 - Screening refuses a bid for the first of these that applies: its advertiser isn't listed, its category is blocked, its quality is under `min_quality`, its deal isn't listed, or its advertiser isn't invited to that deal. Names match exactly.
 - A bid outside a deal has priority 0, so a deal of priority 0 competes with the open market on score.
 - A floor applies to a bid's amount, and not to its score. A bid that's under one position's floor doesn't set that price, and can still win a later position.
 - A price can be 0 if the floor is. A probe doesn't try an amount below 0 or above the largest, and shows it as `out_of_range`.
-- A line that isn't valid, has an unknown field, or repeats an advertiser, a deal's id or a bid's id stops the run. What was printed stays, and no totals follow. Blank lines are skipped.
+- A line that isn't valid, has an unknown or repeated field, or repeats an advertiser, a deal's id or a bid's id stops the run. What was printed stays, and no totals follow. Blank lines are skipped.
 - Each auction stands alone, and two may have the same id.
 - A new winner at the same price counts as a change of 0. Changes that cancel out are all listed.
 - Control characters in names are printed as U+FFFD. A closed output pipe ends the command quietly, with 141.

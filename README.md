@@ -57,18 +57,39 @@ Positions are sold from the best down. Each goes to the first bid that meets the
 | `ties` | The first to arrive wins, and the price is always enough to exceed the runner-up's score | The declared order wins, and whoever would win the tie only has to match the score |
 
 ## What's proved
-Of the new ranking and pricing, for any positions and any admitted bids with different ids:
+Nothing is proved of Go code. A rule marked † compares two runs, and supposes that screening gives a bid the same verdict in both, whatever its amount and the other bids. That's only tested.
+
+From a line of input to ranking:
+- A line that decodes is accepted unchanged if it repeats no advertiser, deal or bid id, and is refused otherwise. Every auction that a command sends to the new ranking, a probe's rerun included, has no such repeats.
+- The bids that go to ranking are those that screening admits and no others, in their order of arrival, each with its own amount and quality, its advertiser's place and its deal's terms. Every other bid is listed as refused, with screening's reason.
+
+Of the new ranking and pricing, for any such auction:
 - No winner pays more than its bid or less than its floor, and no advertiser wins twice.
 - Each position goes to the first bid by the rules above, and is empty only if no bid may have it.
-- The price is the least that holds. If the winning bid is changed to any amount, and its advertiser's other bids are withdrawn, it wins that position or a better one exactly when the amount is at least the price.
-- Withdrawing any of an advertiser's losing bids changes no winner, and doesn't change that advertiser's price.
-- Reordering the bids changes no winner and no price.
+- The price is the least that holds. If the winning bid is changed to any amount, and its advertiser's other bids are withdrawn, it wins that position or a better one exactly when the amount is at least the price. †
+- Withdrawing any of an advertiser's losing bids changes no winner, and doesn't change that advertiser's price. †
+- Reordering the bids changes no winner and no price. †
+- Nor does adding, changing or removing bids that screening refuses. †
 
-Around it:
-- The bids that go to ranking are those that screening admits and no others, each with its own amount and quality, its advertiser's place and its deal's terms.
-- The totals kept by cause, with `unexplained`, add up to the new revenue less the old. Which rule gets each change is only tested.
+Of `compare`, which replays each auction as it switches the rules:
+- With every rule new, the replay gives the new sales. So a change is `unexplained` exactly where the Go module's sale differs from the replay with every rule old.
+- A rule's changes are the positions whose sale differs before and after it's switched, each listed once. That each switch does what the table of causes says is only tested.
+- Each change is counted under its own cause, as a gain or a loss. The totals by cause, with `unexplained`, add up to the new revenue less the old.
 
-## What's only tested, or checked as it runs
-The Go module is only tested, including that its screening ignores the order of the bids. So are reading auctions and refusing repeated ids, making them up, the probes, and the printing. The new prices are also tested against a slow model that tries every amount.
+Of `probe`:
+- Each sale, old or new, gets one probe. A rerun has the winning bid at the new amount, none of its advertiser's other bids, and all the other bids and settings as they were.
+- Every new price is found to be `exact`. †
+- A price is called `exact` just if it holds, the bid below it doesn't, and the bid above it doesn't lose. That those bids are one unit away is only tested.
 
-`compare` checks on every auction that its replay starts at the Go module's sales and ends at the new ones, and reports any gap as `unexplained`. The size and the ranges of each answer from Go are checked on every call.
+The proofs stop at these values: they don't cover decoding or printing. They're about runs that finish, and only the new ranking and pricing are proved never to panic. src/auction_guarantees.stet has the rules about whole auctions, and `stet prove --list-claims` lists the rest too.
+
+## What's only tested
+- The Go module and the code that converts for it: screening's reasons and their order, that a verdict ignores amounts and other bids, and the old prices.
+- That the replay with every rule old matches the Go module, and that each later step matches a slow model of the table of causes.
+- Decoding JSON and its ranges, making up auctions, and the probes' results for old prices.
+- That each command passes these parts the right values, the order and the text of what it prints, the probes' totals and the exit codes.
+
+The new prices are also tested against a slow model that tries every amount.
+
+## What's checked as it runs
+`compare` checks on every auction that its replay starts at the Go module's sales and ends at the new ones, and reports any gap as `unexplained`. The size and the ranges of each answer from Go are checked on every call, and so is that the auction lists each admitted bid's advertiser and deal, before the new ranking sees it.
