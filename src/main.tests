@@ -111,6 +111,13 @@ test "bad input stops the run, and its line is named" with scenarios {
   })
 }
 
+test "a misspelled field is reported on its own line" with scenarios {
+  with_tool(() => {
+    expect run_command("clear", input: "\n\n{no_bids.replace("floor", "flor")}").stderr
+      == "clearing: line 3: \"positions[0]\": flor isn't allowed here. Did you mean floor?\n"
+  })
+}
+
 test "a reader that goes away ends the command quietly" with scenarios {
   with_tool(() => {
     process = start_command("clear examples")
