@@ -118,6 +118,25 @@ test "a misspelled field is reported on its own line" with scenarios {
   })
 }
 
+fn is_valid(line: Str) -> Bool {
+  _ = auction.parse(line) catch _ { return false }
+  true
+}
+
+test "whatever is wrong with a line, the message names that line and no other" with scenarios {
+  line = json.encode(page([10], [bid(1, "ann", 90, deal: "gold"), bid(2, "bo", 50)]))
+  typo = each("", "z", "1", "\r")
+  with_tool(() => {
+    for at in 0..line.size {
+      damaged = "{line[..at]}{typo}{line[at + 1..]}"
+      if is_valid(damaged) { continue }
+      outcome = run_command("clear", input: "{no_bids}\n\n{damaged}")
+      expect outcome.exit_code == 2 and outcome.stderr.starts_with("clearing: line 3: ")
+      expect outcome.stderr.count("line ") == 1
+    }
+  })
+}
+
 test "a reader that goes away ends the command quietly" with scenarios {
   with_tool(() => {
     process = start_command("clear examples")
