@@ -2,6 +2,7 @@
 import cli
 import io
 import json
+import system
 import ./admission { WronglyAdmitted }
 import ./attribution
 import ./auction { Auction, Repeat }
@@ -128,7 +129,10 @@ fn each_auction(file: cli.FileOrDash?, handle: fn(Auction) fails Failure | Wrong
     fail match e {
       Failure(failure) => failure
       io.Error(error) => Failure { exit: :bad_input, message: "{error}" }
-      json.Error(error) => Failure { exit: :bad_input, message: "line {number}: {error}" }
+      json.Error(error) => Failure {
+        exit: :bad_input,
+        message: "line {number}: {without_line_number(error)}",
+      }
       Repeat(repeat) => Failure { exit: :bad_input, message: "line {number}: {repeat}" }
       WronglyAdmitted(wrong) => Failure {
         exit: :check_failed,
@@ -136,6 +140,11 @@ fn each_auction(file: cli.FileOrDash?, handle: fn(Auction) fails Failure | Wrong
       }
     }
   }
+}
+
+// The decoder is given one line at a time, so where it names a line, that's always line 1.
+fn without_line_number(error: json.Error) -> json.Error {
+  json.Error { ..error, reason: system.unquoted_line(error.reason.trim_prefix("line 1: ")) }
 }
 
 fn print(text: Str) {
