@@ -21,6 +21,14 @@ pub data Screened { entries: List<Entry>, refusals: List<Refusal> }
 pub data WronglyAdmitted { bid: Int }
 
 pub fn screen(auction: Auction) -> Screened {
+  // The old module judges this very auction, and the result is just what its verdicts give.
+  claim before OldModule.screen(asked) { asked == auction }
+  claim if succeeds {
+    any OldModule.screen returned verdicts {
+      verdicts.size == auction.bids.size and apply_verdicts(auction, verdicts) returns (result)
+    }
+  }
+
   claim if succeeds and has_no_repeats(auction) { result.entries.all_distinct(entry => entry.bid) }
   claim every admitted: List<Int> {
     if succeeds and old_module.has_admitted_just(admitted) {
