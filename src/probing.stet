@@ -2,7 +2,7 @@
 // winning bid set to one unit below the price, to the price, and to one unit above it.
 import ./admission
 import ./auction { Auction, Bid, Money, Sale, has_no_repeats, max_money }
-import ./auction_guarantees { are_sales, is_rebid, pays }
+import ./auction_guarantees { are_sales, holds, is_rebid, pays }
 import ./clearing
 import ./old_module { OldModule, has_admitted_just }
 
@@ -13,6 +13,14 @@ pub table Engine | label: Str {
 
 fn Engine.run(self, auction: Auction) -> List<Sale?> {
   proved require has_no_repeats(auction)
+
+  // Go is given the auction as it is, and the old sales are its answer.
+  claim before OldModule.screen(asked) { asked == auction }
+  claim before OldModule.run(asked) { asked == auction }
+  claim if succeeds and self == :old_module {
+    any OldModule.run returned sales { sales == result }
+  }
+
   claim every admitted: List<Int> {
     if succeeds and self == :new_rules and has_admitted_just(admitted) {
       are_sales(result, auction, admitted)
@@ -113,6 +121,17 @@ fn outcome(engine: Engine, auction: Auction, winner: Bid, position: Size, amount
     (result == :out_of_range) == (amount < 0 or amount > max_money)
   }
 
+  // The same engine reruns the auction that `rebid` gives, and its sales decide the outcome.
+  claim before Engine.run(ran, changed) {
+    ran == engine
+      and Money.of(amount) is some(offered)
+      and changed == rebid(auction, winner, offered)
+  }
+
+  claim if succeeds and result != :out_of_range {
+    any Engine.run returned sales { (result == :holds) == holds(winner.id, position, sales) }
+  }
+
   // Under the new rules, any amount holds exactly if it's at least the winner's price.
   claim every admitted: List<Int> {
     if succeeds
@@ -144,6 +163,12 @@ fn rebid(auction: Auction, winner: Bid, amount: Money) -> Auction {
 
   // Screening's settings stay as they were too.
   claim Auction { ..result, bids: auction.bids } == auction
+
+  // So does the order of arrival.
+  claim result.bids.map(bid => bid.id)
+    == auction.bids
+      .filter(bid => bid == winner or bid.advertiser != winner.advertiser)
+      .map(bid => bid.id)
 
   bids = auction.bids.filter_map(bid => {
     if bid.id == winner.id { return Bid { ..bid, amount } }

@@ -32,6 +32,21 @@ test "one unit more holds even if it wins a better position" {
     == [Probe { position: 1, price: 10, below: :loses, at: :holds, above: :holds }]
 }
 
+test "a better position holds under the old module too" {
+  expect probe(:old_module, page([11, 10], [bid(1, "ann", 10)]))
+    == [Probe { position: 1, price: 10, below: :loses, at: :holds, above: :holds }]
+}
+
+test "a refused bid takes no part in a probe" {
+  refused = each(
+    bid(2, "bo", 9000, quality: 99),
+    bid(2, "bo", 9000, category: "betting"),
+    bid(2, "cy", 9000, deal: "gold"),
+  )
+  expect probe(each(Engine.all), page([10], [bid(1, "ann", 90), refused]))
+    == [Probe { position: 0, price: 10, below: :loses, at: :holds, above: :holds }]
+}
+
 test "a probe bids exactly one unit either side" {
   // The old module charges the position's floor of 10, but the bid holds only from its deal's.
   var auction = page([10], [bid(1, "ann", 90, deal: "gold")])
