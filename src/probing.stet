@@ -63,11 +63,27 @@ table judge(below: Outcome, at: Outcome, above: Outcome) -> Finding {
   _      | _      | _      => :too_low
 }
 
-// Whether every sale has a probe at its position and price, and there are no other probes.
+// Whether this is what came of trying the bid `id` at that amount, for that position.
+spec fn was_tried(id: Int, position: Int, amount: Int, found: Outcome) -> Bool {
+  any outcome(_, _, winner, at, offered) returned got {
+    winner.id == id and at == position and offered == amount and got == found
+  }
+}
+
+// Whether the probe tried the sale's bid at its price, and at one unit either side.
+spec fn is_probe_of(found: Probe, position: Int, sold: Sale) -> Bool {
+  found.position == position
+    and found.price == sold.price
+    and was_tried(sold.bid, position, sold.price - 1, found.below)
+    and was_tried(sold.bid, position, sold.price, found.at)
+    and was_tried(sold.bid, position, sold.price + 1, found.above)
+}
+
+// Whether every sale has its probe, and there are no other probes.
 spec fn are_probes_of(probes: [Probe], sales: [Sale?]) -> Bool {
   probes.size == sales.count(sale => sale is not none) and every at, sale in sales {
     if sale is some(sold) {
-      any found in probes { found.position == at and found.price == sold.price }
+      any found in probes { is_probe_of(found, at, sold) }
     }
   }
 }
@@ -76,6 +92,7 @@ spec fn are_probes_of(probes: [Probe], sales: [Sale?]) -> Bool {
 pub fn probe(engine: Engine, auction: Auction) -> List<Probe> {
   proved require has_no_repeats(auction)
 
+  claim before outcome(ran, asked) { ran == engine and asked == auction }
   claim if succeeds {
     any Engine.run(ran, asked) returned sales {
       ran == engine and asked == auction and are_probes_of(result, sales)
