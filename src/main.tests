@@ -316,3 +316,40 @@ test "a new price that's too high or erratic fails the run too" with scenarios {
     expect outcome.exit_code == 1
   })
 }
+
+test "a failed check exits with 1 when only the totals are printed too" with scenarios {
+  input = json.encode(page([10], [bid(1, "ann", 90)]))
+  with_tool(() => {
+    OldModule.run.answer_next([sold(1, 17)])
+    expect run_command("compare --totals", input: input).exit_code == 1
+
+    // Screening admits the bid, and again for the probe below its price, but not at its price.
+    for verdict in [Verdict.admitted, :admitted, :low_quality] {
+      OldModule.screen.answer_next([verdict])
+    }
+
+    expect run_command("probe --totals", input: input).exit_code == 1
+  })
+}
+
+test "compare and probe leave out refused bids, and an unchanged auction still counts"
+    with scenarios {
+  bids = [
+    bid(1, "ann", 90),
+    bid(2, "bo", 9000, quality: 99),
+    bid(3, "bo", 9000, category: "betting"),
+    bid(4, "cy", 9000, deal: "gold"),
+  ]
+
+  probes = """
+    home, position 1: old price 10 is exact (9 loses, 10 holds, 11 holds)
+    home, position 1: new price 10 is exact (9 loses, 10 holds, 11 holds)
+
+    """
+  input = json.encode(page([10], bids))
+  with_tool(() => {
+    expect run_command("compare", input: input).stdout
+      .ends_with("\n1 auction: old revenue 10, new revenue 10, change 0\n")
+    expect run_command("probe", input: input).stdout.starts_with(probes)
+  })
+}
