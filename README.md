@@ -25,9 +25,9 @@ The second one prints:
     unexplained          0       0     0    0
     3 auctions: old revenue 212, new revenue 98, change -114
 
-A probe calls a price `exact` if it's the least that holds the position, `too_high` if one unit less holds it too, `too_low` if the price itself doesn't, and `erratic` if a lower bid holds where a higher one doesn't. Each price takes three more runs of its auction, so `probe` is the slow command: about 16 seconds for 100,000 made-up auctions, and 30 for one auction with 500 positions and 2,000 bids.
+A probe calls a price `exact` if it's the least that holds the position, `too_high` if one unit less holds it too, `too_low` if the price itself doesn't, and `erratic` if a lower bid holds where a higher one doesn't. Each price takes three more runs of its auction, so `probe` is the slow command: about 16 seconds for 100,000 made-up auctions, and 30 for one auction with 500 positions and 2,000 bids. The others take time in proportion to an auction's positions times its bids: with 20,000 of each, `clear` takes about 6 seconds and `compare` 30.
 
-The exit code is 1 if a change is unexplained, a new price isn't exact, or screening admits a bid whose advertiser or deal isn't listed. It's 2 for bad input or options, and 3 if output was lost.
+The exit code is 1 if a change is unexplained, a new price isn't exact, or screening admits a bid whose advertiser or deal isn't listed. It's 2 for bad input or options or a missing tmp/main.foreign, and 3 if a command's output was lost. It's 101 after a crash, or if the text of `--help` was lost.
 
 ## Input
 Each line is an auction in JSON, as in examples/auctions.jsonl.
@@ -60,8 +60,8 @@ Positions are sold from the best down. Each goes to the first bid that meets the
 Nothing is proved of Go code. A rule marked † compares two runs, and supposes that screening gives a bid the same verdict in both, whatever its amount and the other bids. That's only tested.
 
 From a line of input to ranking:
-- A line that decodes is accepted unchanged if it repeats no advertiser, deal or bid id, and is refused otherwise. Every auction that a command sends to the new ranking, a probe's rerun included, has no such repeats.
-- The bids that go to ranking are those that screening admits and no others, in their order of arrival, each with its own amount and quality, its advertiser's place and its deal's terms. Every other bid is listed as refused, with screening's reason.
+- A line that decodes is accepted unchanged if it repeats no name in the auction's `advertisers`, no deal's id and no bid's id, and is refused otherwise. Every auction that a command sends to the new ranking, a probe's rerun included, has no such repeats.
+- Screening is given the auction unchanged. The bids that go to ranking are those that it admits and no others, in their order of arrival, each with its own amount and quality, its advertiser's place and its deal's terms. Every other bid is listed as refused, with screening's reason.
 
 Of the new ranking and pricing, for any such auction:
 - No winner pays more than its bid or less than its floor, and no advertiser wins twice.
@@ -77,16 +77,17 @@ Of `compare`, which replays each auction as it switches the rules:
 - Each change is counted under its own cause, as a gain or a loss. The totals by cause, with `unexplained`, add up to the new revenue less the old.
 
 Of `probe`:
-- Each sale, old or new, gets one probe. A rerun has the winning bid at the new amount, none of its advertiser's other bids, and all the other bids and settings as they were.
+- Each sale, old or new, gets one probe, which tries the winning bid at the price and at one unit either side, unless that's out of range. The old module reruns the old sales, and the new rules the new.
+- A rerun has the winning bid at the new amount, none of its advertiser's other bids, and all the other bids and settings as they were, in the same order. The bid holds exactly if it wins that position or a better one there.
 - Every new price is found to be `exact`. †
-- A price is called `exact` just if it holds, the bid below it doesn't, and the bid above it doesn't lose. That those bids are one unit away is only tested.
+- A price is called `exact` just if it holds, the bid below it doesn't, and the bid above it doesn't lose.
 
 The proofs stop at these values: they don't cover decoding or printing. They're about runs that finish, and only the new ranking and pricing are proved never to panic. src/auction_guarantees.stet has the rules about whole auctions, and `stet prove --list-claims` lists the rest too.
 
 ## What's only tested
 - The Go module and the code that converts for it: screening's reasons and their order, that a verdict ignores amounts and other bids, and the old prices.
 - That the replay with every rule old matches the Go module, and that each later step matches a slow model of the table of causes.
-- Decoding JSON and its ranges, making up auctions, and the probes' results for old prices.
+- Decoding JSON and its ranges, making up auctions, and which way the probes find old prices to be off.
 - That each command passes these parts the right values, the order and the text of what it prints, the probes' totals and the exit codes.
 
 The new prices are also tested against a slow model that tries every amount.
