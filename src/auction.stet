@@ -22,6 +22,8 @@ pub data Auction is Json {
   bids: List<Bid>,
 }
 
+pub fn Auction.bid(self, id: Int) -> read Bid? { @bids.first_where(bid => bid.id == id) }
+
 pub data Position { floor: Money }
 
 pub data Deal {

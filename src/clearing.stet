@@ -11,8 +11,11 @@ pub fn sales(positions: [Position], entries: [Entry]) -> List<Sale?> {
     result[at]?.bid == award?.winner.bid and result[at]?.price == award?.price
   }
 
-  clear(positions, entries)
-    .map(award => award.map(won => Sale { bid: won.winner.bid, price: won.price }))
+  sales_of(clear(positions, entries))
+}
+
+pub fn sales_of(awards: [Award?]) -> List<Sale?> {
+  awards.map(award => award.map(won => Sale { bid: won.winner.bid, price: won.price }))
 }
 
 // Sells the positions from the best down. An advertiser that wins one takes no part in the rest.

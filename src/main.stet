@@ -3,6 +3,7 @@ import cli
 import io
 import json
 import system
+import ./accounts { Account }
 import ./admission { WronglyAdmitted }
 import ./attribution
 import ./auction { Auction, Repeat }
@@ -15,7 +16,7 @@ import ./report
 // Prices ad auctions. FILE has an auction in JSON on each line, and is standard input if left out.
 type Command =
   | generate(Batch)  // print made-up auctions
-  | clear(Input)     // print each position's winner and price under the new rules
+  | clear(Review)    // print each position's winner and price under the new rules
   | compare(Review)  // attribute each change from the old prices to a rule, and total them
   | probe(Review)    // bid one unit either side of each old and new price
 
@@ -24,8 +25,6 @@ data Batch {
   seed: Int = 1,       // the same seed gives the same auctions
 }
 
-data Input { file: cli.FileOrDash? }
-
 data Review {
   file: cli.FileOrDash?,
   totals: Bool,  // print only the totals
@@ -33,7 +32,6 @@ data Review {
 
 Command is cli.Cli
 Batch is cli.Cli
-Input is cli.Cli { file as "FILE" }
 Review is cli.Cli { file as "FILE" }
 
 table Exit     | code: u8 {
@@ -60,7 +58,7 @@ fn main() -> u8 {
 fn run(command: Command) {
   match command {
     :generate(batch) => generate(batch)
-    :clear(input) => clear(input.file)
+    :clear(review) => clear(review)
     :compare(review) => compare(review)
     :probe(review) => probe(review)
   }
@@ -72,12 +70,19 @@ fn generate(batch: Batch) {
   }
 }
 
-fn clear(file: cli.FileOrDash?) {
-  each_auction(file, page => {
+fn clear(review: Review) {
+  var account = Account.new()
+  each_auction(review.file, page => {
     screened = admission.screen(page)
     awards = clearing.clear(page.positions, screened.entries)
-    print(report.awards(page, awards, screened.refusals))
+    if review.totals {
+      account.charge(page, clearing.sales_of(awards))
+    } else {
+      print(report.awards(page, awards, screened.refusals))
+    }
   })
+
+  if review.totals { print(report.statement(account)) }
 }
 
 fn compare(review: Review) {

@@ -1,5 +1,6 @@
 // These tests run the real main, with the real Go module, on a simulated machine.
 import server/scenarios { CommandResult, run_command, start_command }
+import ./auction { Auction, Bid, Money, Position }
 import ./old_module { Verdict }
 import ./samples { bid, page, sold }
 
@@ -351,5 +352,67 @@ test "compare and probe leave out refused bids, and an unchanged auction still c
     expect run_command("compare", input: input).stdout
       .ends_with("\n1 auction: old revenue 10, new revenue 10, change 0\n")
     expect run_command("probe", input: input).stdout.starts_with(probes)
+  })
+}
+
+// A line of input: an auction with one position, in which ann wins ties.
+fn one_position(id: Str, floor: Money, bids: [Bid]) -> Text {
+  positions: List<Position> = [Position { floor }]
+  json.encode(Auction { id, positions, advertisers: ["ann", "bo"], bids: copy bids }) + "\n"
+}
+
+fn four_auctions() -> Text {
+  bids = [bid(1, "ann", 100), bid(2, "bo", 60)]
+  one_position("a", 10, bids)
+    + one_position("b", 10, bids)
+    + one_position("c", 10, [bid(1, "bo", 40), bid(2, "ann", 100)])
+    + one_position("d", 10, bids)
+}
+
+test "clear --totals prints the statement alone" with scenarios {
+  expected = """
+    advertiser  budget  wins  spent  left
+    ann              -     4    220     -
+    4 auctions: revenue 220
+
+    """
+  with_tool(() => {
+    expect run_command("clear --totals", input: four_auctions())
+      == CommandResult { stdout: expected }
+    expect run_command("clear --totals", input: "").stdout
+      == "advertiser  budget  wins  spent  left\n0 auctions: revenue 0\n"
+  })
+}
+
+test "a statement sorts names by code point, and counts their widths in characters" with scenarios {
+  names: List<Text> = [
+    "😀",
+    "\u{ff5e}",
+    "日本語の広告",
+    "e\u{301}",
+    "a b",
+    "a\nb",
+    "Zoë Müller-Groß",
+  ]
+  var auction = Auction { id: "a", positions: [], advertisers: names, bids: [] }
+  for at, name in names {
+    auction.positions.push(Position { floor: 100_000 })
+    auction.bids.push(bid(at, name, 100_000))
+  }
+
+  expected = """
+    advertiser       budget  wins   spent  left
+    Zoë Müller-Groß       -     1  100000     -
+    a\u{fffd}b                   -     1  100000     -
+    a b                   -     1  100000     -
+    e\u{301}                    -     1  100000     -
+    日本語の広告                -     1  100000     -
+    \u{ff5e}                     -     1  100000     -
+    😀                     -     1  100000     -
+    1 auction: revenue 700000
+
+    """
+  with_tool(() => {
+    expect run_command("clear --totals", input: json.encode(auction)).stdout == expected
   })
 }

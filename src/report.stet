@@ -1,6 +1,7 @@
 // The text that the commands print. Positions are numbered from 1.
 import printf
 import unicode
+import ./accounts { Account }
 import ./admission { Refusal }
 import ./attribution { Cause, Change }
 import ./auction { Auction, Sale }
@@ -25,6 +26,33 @@ fn describe_award(auction: Auction, position: Int, award: Award?) -> Text {
   floor = clearing.floor_for(winner, auction.positions[position])
   "{auction.advertisers[winner.advertiser]} pays {price}"
     + " (bid {winner.bid} offered {winner.amount}, floor {floor})"
+}
+
+pub fn statement(account: Account) -> Text {
+  var rows: List<List<Text>> = [["advertiser", "budget", "wins", "spent", "left"]]
+  for name in account.balances.keys().sorted() {
+    balance = account.balance(name)
+    rows.push([name, "-", "{balance.wins}", "{balance.spent}", "-"])
+  }
+
+  advertiser_table(rows)
+    + "{account.auctions.with_noun("auction", "auctions")}: revenue {account.revenue}\n"
+}
+
+// Widths are counted in characters, where `unicode.format_table` would count terminal columns.
+fn advertiser_table(rows: [List<Text>]) -> Text {
+  var widths = List.filled(rows[0].size, 0), text = ""
+  for row in rows {
+    for column, cell in row { widths[column] = max(widths[column], cell.char_count()) }
+  }
+
+  for row in rows {
+    var cells = row[0].pad_end(widths[0])
+    for column in 1..row.size { cells.add("  " + row[column].pad_start(widths[column])) }
+    text.add(line(cells))
+  }
+
+  text
 }
 
 pub fn change(auction: Auction, step: Change) -> Text {
