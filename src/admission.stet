@@ -12,7 +12,8 @@ pub data Entry {
   deal_floor: Money? = none,
 }
 
-pub data Refusal { bid: Int, verdict: Verdict }
+pub type Reason = screening(Verdict) | no_budget
+pub data Refusal { bid: Int, reason: Reason }
 
 // Both lists are in the order of the auction's bids.
 pub data Screened { entries: List<Entry>, refusals: List<Refusal> }
@@ -102,7 +103,7 @@ fn apply_verdicts(auction: Auction, verdicts: [Verdict]) -> Screened {
   claim if succeeds {
     result.refusals == everyone
       .filter(at => verdicts[at] != :admitted)
-      .map(at => Refusal { bid: auction.bids[at].id, verdict: verdicts[at] })
+      .map(at => Refusal { bid: auction.bids[at].id, reason: :screening(verdicts[at]) })
   }
 
   claim if succeeds and has_no_repeats(auction) { result.entries.all_distinct(entry => entry.bid) }
@@ -129,7 +130,7 @@ fn apply_verdicts(auction: Auction, verdicts: [Verdict]) -> Screened {
       prove stands_for(entry, bid, auction)
       entries.push(entry)
     } else {
-      refusals.push(Refusal { bid: bid.id, verdict: verdicts[at] })
+      refusals.push(Refusal { bid: bid.id, reason: :screening(verdicts[at]) })
     }
   }
 

@@ -7,7 +7,7 @@ test "an admitted bid gets its advertiser's place and its deal's terms" {
       Entry { bid: 7, advertiser: 2, amount: 30, quality: 900, priority: 0, deal_floor: none },
       Entry { bid: 9, advertiser: 1, amount: 70, quality: 1000, priority: 2, deal_floor: 40 },
     ],
-    refusals: [Refusal { bid: 8, verdict: :unknown_advertiser }],
+    refusals: [Refusal { bid: 8, reason: :screening(:unknown_advertiser) }],
   }
 }
 

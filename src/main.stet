@@ -3,7 +3,7 @@ import cli
 import io
 import json
 import system
-import ./accounts { Account }
+import ./accounts { Account, Unpayable }
 import ./admission { WronglyAdmitted }
 import ./attribution
 import ./auction { Auction, Repeat }
@@ -27,6 +27,8 @@ data Batch {
 
 data Review {
   file: cli.FileOrDash?,
+  // hold advertisers to the budgets in PATH, one in JSON on each line
+  budgets: cli.File?,
   totals: Bool,  // print only the totals
 }
 
@@ -71,18 +73,17 @@ fn generate(batch: Batch) {
 }
 
 fn clear(review: Review) {
-  var account = Account.new()
+  has_statement = review.totals or review.budgets is not none
+  var account = opening_account(review.budgets)
   each_auction(review.file, page => {
     screened = admission.screen(page)
-    awards = clearing.clear(page.positions, screened.entries)
-    if review.totals {
-      account.charge(page, clearing.sales_of(awards))
-    } else {
-      print(report.awards(page, awards, screened.refusals))
-    }
+    awards = clearing.clear(page.positions, account.cut_entries(page, screened.entries))
+    refusals = account.refusals(page, screened.refusals)
+    if has_statement { account.charge(page, clearing.sales_of(awards)) }
+    if not review.totals { print(report.awards(page, awards, refusals)) }
   })
 
-  if review.totals { print(report.statement(account)) }
+  if has_statement { print(report.statement(account)) }
 }
 
 fn compare(review: Review) {
@@ -125,7 +126,29 @@ fn probe(review: Review) {
   }
 }
 
-fn each_auction(file: cli.FileOrDash?, handle: fn(Auction) fails Failure | WronglyAdmitted) {
+fn opening_account(budgets: cli.File?) -> Account {
+  var account = Account.new(), number = 0
+  file = budgets else return account
+  io.reader(file.path()).each_line(line => {
+    number += 1
+    if not line.trim().is_empty() { account.add_budget(line) }
+  }) catch e {
+    message: LogLine = match e {
+      io.Error(error) => "{error}"
+      json.Error(error) => "{file}: line {number}: {without_line_number(error)}"
+      Repeat(repeat) => "{file}: line {number}: {repeat}"
+    }
+
+    fail Failure { exit: :bad_input, message }
+  }
+
+  account
+}
+
+fn each_auction(
+  file: cli.FileOrDash?,
+  handle: fn(Auction) fails Failure | WronglyAdmitted | Unpayable,
+) {
   var number = 0
   io.reader_or_stdin(file?.path()).each_line(line => {
     number += 1
@@ -142,6 +165,10 @@ fn each_auction(file: cli.FileOrDash?, handle: fn(Auction) fails Failure | Wrong
       WronglyAdmitted(wrong) => Failure {
         exit: :check_failed,
         message: "line {number}: screening admitted bid {wrong.bid}, whose advertiser or deal isn't listed",
+      }
+      Unpayable(unpaid) => Failure {
+        exit: :check_failed,
+        message: "line {number}: bid {unpaid.sale.bid} was sold at {unpaid.sale.price}, which no budget covers",
       }
     }
   }

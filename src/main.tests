@@ -1,8 +1,8 @@
 // These tests run the real main, with the real Go module, on a simulated machine.
-import server/scenarios { CommandResult, run_command, start_command }
-import ./auction { Auction, Bid, Money, Position }
+import server/scenarios { CommandResult, run_command, start_command, write_file }
+import ./auction { Auction, Bid, Deal, Money, Position }
 import ./old_module { Verdict }
-import ./samples { bid, page, sold }
+import ./samples { bid, budget_line, page, sold }
 
 const examples: [u8] = embed "../examples/auctions.jsonl"
 const no_bids = `{"id":"a","positions":[{"floor":1}],"advertisers":[],"bids":[]}`
@@ -414,5 +414,115 @@ test "a statement sorts names by code point, and counts their widths in characte
     """
   with_tool(() => {
     expect run_command("clear --totals", input: json.encode(auction)).stdout == expected
+  })
+}
+
+fn run_budgeted(command: Str, budgets: Str, input: Str) -> CommandResult {
+  write_file("budgets.jsonl", budgets)
+  run_command("{command} --budgets budgets.jsonl", input: input)
+}
+
+test "clear cuts bids to what's left, until a budget is spent" with scenarios {
+  sales = """
+    a, position 1: ann pays 60 (bid 1 offered 100, floor 10)
+    b, position 1: bo pays 41 (bid 2 offered 60, floor 10)
+    c, position 1: ann pays 40 (bid 2 offered 100, cut to 40, floor 10)
+    d, position 1: bo pays 10 (bid 2 offered 60, floor 10)
+    d, bid 1: refused, no_budget
+
+    """
+  statement = """
+    advertiser  budget  wins  spent  left
+    ann            100     2    100     0
+    bo               -     2     51     -
+    4 auctions: revenue 151
+
+    """
+  with_tool(() => {
+    expect run_budgeted("clear", budget_line("ann", 100), four_auctions())
+      == CommandResult { stdout: sales + statement }
+    expect run_budgeted("clear --totals", budget_line("ann", 100), four_auctions())
+      == CommandResult { stdout: statement }
+  })
+}
+
+test "the cut amount counts for floors, deals and scores, and screening's reason comes first"
+    with scenarios {
+  budgets =
+    budget_line("di", 0) + budget_line("bo", 30) + budget_line("Zed", 500) + budget_line("ann", 40)
+  first = Auction {
+    id: "a",
+    positions: [Position { floor: 20 }, Position { floor: 5 }],
+    advertisers: ["ann", "bo", "cy", "di"],
+    deals: [Deal { id: "gold", priority: 1, floor: 50, advertisers: ["ann"] }],
+    blocked_categories: ["x"],
+    bids: [
+      bid(1, "ann", 90, deal: "gold"),
+      bid(2, "bo", 80, 2000),
+      bid(3, "di", 70),
+      bid(4, "cy", 45),
+      bid(5, "di", 70, category: "x"),
+      bid(6, "ann", 90),
+    ],
+  }
+
+  second = Auction {
+    id: "b",
+    positions: [Position { floor: 20 }, Position { floor: 0 }],
+    advertisers: first.advertisers,
+    bids: [bid(1, "bo", 80, 2000), bid(2, "ann", 90), bid(3, "di", 70)],
+  }
+
+  expected = """
+    a, position 1: bo pays 23 (bid 2 offered 80, cut to 30, floor 20)
+    a, position 2: cy pays 41 (bid 4 offered 45, floor 5)
+    a, bid 3: refused, no_budget
+    a, bid 5: refused, blocked_category
+    b, position 1: ann pays 20 (bid 2 offered 90, cut to 40, floor 20)
+    b, position 2: bo pays 0 (bid 1 offered 80, cut to 7, floor 0)
+    b, bid 3: refused, no_budget
+    advertiser  budget  wins  spent  left
+    Zed            500     0      0   500
+    ann             40     1     20    20
+    bo              30     2     23     7
+    cy               -     1     41     -
+    di               0     0      0     0
+    2 auctions: revenue 84
+
+    """
+  with_tool(() => {
+    expect run_budgeted("clear", budgets, "{json.encode(first)}\n{json.encode(second)}\n")
+      == CommandResult { stdout: expected }
+  })
+}
+
+test "a bad budgets file stops the run before any output, and is named with its line"
+    with scenarios {
+  command = "clear"
+  (line, message) = each(
+    (`{"advertiser":"ann","budget":5}`, "advertiser ann is listed twice"),
+    (`{"advertiser":"bo","budget":-1}`, `"budget": must be 0 to 1000000000000`),
+    (`{"advertiser":"bo","budget":1000000000001}`, `"budget": must be 0 to 1000000000000`),
+    (`{"advertiser":"bo","budget":1.5}`, `"budget": must be a whole number`),
+    (`{"advertiser":"bo","budget":null}`, `"budget": is null`),
+    (`{"advertiser":"bo"}`, `"budget": is needed`),
+    (`{"advertiser":"bo","budget":5,"budget":6}`, `"budget": appears twice`),
+    (`{"advertiser":"bo","budget":5,"days":6}`, "the name at column 31 isn't allowed here"),
+    ("nonsense", "must be JSON, but has a syntax error at byte 0"),
+  )
+  with_tool(() => {
+    expect run_budgeted(command, "{budget_line("ann", 100)} \r\n{line}\n", four_auctions())
+      == CommandResult { exit_code: 2, stderr: "clearing: budgets.jsonl: line 3: {message}\n" }
+    expect run_command("{command} --budgets gone examples")
+      == CommandResult { exit_code: 2, stderr: "clearing: \"gone\": no such file or folder\n" }
+  })
+}
+
+test "after a bad auction line, what was printed stays and no statement follows" with scenarios {
+  input = one_position("a", 10, [bid(1, "ann", 100), bid(2, "bo", 60)]) + `{"id":"b"}`
+  with_tool(() => {
+    outcome = run_budgeted("clear", budget_line("ann", 70), input)
+    expect outcome.stdout == "a, position 1: ann pays 60 (bid 1 offered 100, cut to 70, floor 10)\n"
+    expect outcome.exit_code == 2 and outcome.stderr.starts_with("clearing: line 2: ")
   })
 }

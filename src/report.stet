@@ -2,9 +2,9 @@
 import printf
 import unicode
 import ./accounts { Account }
-import ./admission { Refusal }
+import ./admission { Reason, Refusal }
 import ./attribution { Cause, Change }
-import ./auction { Auction, Sale }
+import ./auction { Auction, Money, Sale }
 import ./clearing { Award }
 import ./probing { Engine, Finding, Probe }
 
@@ -15,7 +15,7 @@ pub fn awards(auction: Auction, outcome: [Award?], refusals: [Refusal]) -> Text 
   }
 
   for refusal in refusals {
-    text.add(line("{auction.id}, bid {refusal.bid}: refused, {refusal.verdict.name}"))
+    text.add(line("{auction.id}, bid {refusal.bid}: refused, {reason_name(refusal.reason)}"))
   }
 
   text
@@ -24,19 +24,38 @@ pub fn awards(auction: Auction, outcome: [Award?], refusals: [Refusal]) -> Text 
 fn describe_award(auction: Auction, position: Int, award: Award?) -> Text {
   Award { winner, price } = award else return "empty"
   floor = clearing.floor_for(winner, auction.positions[position])
+  offered = auction.bid(winner.bid)?.amount else panic("a winner is one of its auction's bids")
+  cut = if winner.amount < offered { ", cut to {winner.amount}" } else { "" }
   "{auction.advertisers[winner.advertiser]} pays {price}"
-    + " (bid {winner.bid} offered {winner.amount}, floor {floor})"
+    + " (bid {winner.bid} offered {offered}{cut}, floor {floor})"
+}
+
+fn reason_name(reason: Reason) -> Str {
+  match reason {
+    :screening(verdict) => verdict.name
+    :no_budget => "no_budget"
+  }
 }
 
 pub fn statement(account: Account) -> Text {
   var rows: List<List<Text>> = [["advertiser", "budget", "wins", "spent", "left"]]
   for name in account.balances.keys().sorted() {
     balance = account.balance(name)
-    rows.push([name, "-", "{balance.wins}", "{balance.spent}", "-"])
+    rows.push([
+      name,
+      limit(balance.budget),
+      "{balance.wins}",
+      "{balance.spent}",
+      limit(balance.left()),
+    ])
   }
 
   advertiser_table(rows)
     + "{account.auctions.with_noun("auction", "auctions")}: revenue {account.revenue}\n"
+}
+
+fn limit(amount: Money?) -> Text {
+  if amount is some(money) { "{money}" } else { "-" }
 }
 
 // Widths are counted in characters, where `unicode.format_table` would count terminal columns.

@@ -1,4 +1,6 @@
 // Auctions for the other tests.
+import json
+import ./accounts { Account }
 import ./auction { Auction, Bid, Deal, Money, Position, Quality, Sale }
 
 // Ties go to ann, then bo, then cy. Only ann and bo are invited to the deals.
@@ -30,6 +32,16 @@ pub fn bid(
 }
 
 pub fn sold(winner: Int, price: Money) -> Sale? { Sale { bid: winner, price } }
+
+pub fn budget_line(advertiser: Str, budget: Int) -> Text {
+  "\{\"advertiser\":{json.quote(advertiser)},\"budget\":{budget}}\n"
+}
+
+pub fn account_with(budgets: [(Str, Int)]) -> Account {
+  var account = Account.new()
+  for (advertiser, budget) in budgets { account.add_budget(budget_line(advertiser, budget)) }
+  account
+}
 
 // Generated auctions are drawn from a few values, so that ties and near misses are common.
 pub type Small = Int where 0 <= it <= 60
