@@ -1,7 +1,7 @@
 // What each advertiser may spend over a run, and what it has spent.
 import json { Json }
 import ./admission { Entry, Refusal }
-import ./auction { Auction, Money, Repeat, Sale }
+import ./auction { Auction, Bid, Money, Repeat, Sale }
 
 // A line of the budgets file.
 data Budget is Json { advertiser: Text, budget: Money }
@@ -36,6 +36,12 @@ pub fn Account.balance(self, advertiser: Str) -> Balance {
 fn Account.allowed(self, advertiser: Str, amount: Money) -> Money? {
   left = @balance(advertiser).left() else return amount
   if left == 0 { none } else { min(amount, left) }
+}
+
+pub fn Account.cut(self, auction: Auction) -> Auction {
+  bids =
+    auction.bids.filter_map(bid => Bid { ..bid, amount: try @allowed(bid.advertiser, bid.amount) })
+  Auction { ..auction, bids }
 }
 
 // Screening ignores amounts, so the bids that it has admitted can be cut afterward.

@@ -1,5 +1,6 @@
 // Attributes the change in revenue to rules. It goes from the old module's sales to the new ones by
-// switching one rule at a time, and whatever changes at a step is put down to that step's rule.
+// switching one rule at a time, and whatever changes at a step is put down to that step's rule. A
+// last step goes from the bids as the old account cuts them to the bids as the new one does.
 import ./admission { Entry }
 import ./auction { Position, Sale }
 import ./clearing
@@ -7,9 +8,10 @@ import ./replay { Rule }
 
 // A change is unexplained if the replay doesn't start at the old module's sales, or doesn't end at
 // the new ones. That means that the two differ in a way that no Rule describes.
-pub type Cause = rule(Rule) | unexplained
+pub type Cause = rule(Rule) | budgets | unexplained
 
-pub const causes: List<Cause> = Rule.all.map(rule => Cause.rule(rule)) + [Cause.unexplained]
+pub const causes: List<Cause> =
+  Rule.all.map(rule => Cause.rule(rule)) + [Cause.budgets, Cause.unexplained]
 
 // A position whose winner or price changed at one step.
 pub data Change { position: Size, cause: Cause, before: Sale?, after: Sale? }
@@ -74,12 +76,21 @@ spec fn are_attributed(
   }
 }
 
-pub fn compare(positions: [Position], entries: [Entry], old_sales: [Sale?]) -> Comparison {
+// `entries` are cut by the old account, and `new_entries` by the new one.
+pub fn compare(
+  positions: [Position],
+  entries: [Entry],
+  new_entries: [Entry],
+  old_sales: [Sale?],
+) -> Comparison {
   require old_sales.size == positions.size
-  claim result.old_sales == old_sales and result.new_sales == clearing.sales(positions, entries)
+  claim result.old_sales == old_sales and result.new_sales == clearing.sales(positions, new_entries)
 
   // A rule gets just the changes that come of switching it, once those above it are switched.
   claim are_attributed(result.changes, Rule.all.size, positions, entries)
+
+  // Budgets get just the changes that come of switching accounts, once every rule is new.
+  claim lists(result.changes, :budgets, clearing.sales(positions, entries), result.new_sales)
 
   // A change is unexplained just where the old module departs from the old rules.
   claim if entries.all_distinct(entry => entry.bid) {
@@ -104,10 +115,13 @@ pub fn compare(positions: [Position], entries: [Entry], old_sales: [Sale?]) -> C
     sales = switched
   }
 
-  new_sales = clearing.sales(positions, entries)
+  cleared = clearing.sales(positions, entries)
   prove replay.are_all(Rule.all)
-  proof causes_stay_apart(changes, differences(:unexplained, sales, new_sales))
-  changes += differences(:unexplained, sales, new_sales)
+  proof causes_stay_apart(changes, differences(:unexplained, sales, cleared))
+  changes += differences(:unexplained, sales, cleared)
+  new_sales = if new_entries == entries { cleared } else { clearing.sales(positions, new_entries) }
+  proof causes_stay_apart(changes, differences(:budgets, cleared, new_sales))
+  changes += differences(:budgets, cleared, new_sales)
   prove are_attributed(changes, Rule.all.size, positions, entries)
   spec unsorted = changes
   changes.sort_by(change => change.position)

@@ -1,12 +1,13 @@
 import ./admission
 import ./auction { Auction, Bid, Money }
 import ./old_module { OldModule }
-import ./samples { Floors, Offers, bid, page, small_page, sold }
+import ./samples { Floors, Offers, account_with, bid, page, small_page, sold }
 
 const primes = [101, 211, 307, 401, 503, 601, 701, 809, 907, 1009, 1103, 1201]
 
 fn compared(auction: Auction) -> Comparison {
-  compare(auction.positions, admission.screen(auction).entries, OldModule.run(auction))
+  entries = admission.screen(auction).entries
+  compare(auction.positions, entries, entries, OldModule.run(auction))
 }
 
 fn amounts(floors: [Money], bids: [Bid]) -> List<(Cause, Int)> {
@@ -102,4 +103,14 @@ test "totals keep gains and losses apart" {
   expect (totals.auctions, totals.old_revenue, totals.new_revenue) == (3, 30, 85)
   expect totals.tally(:rule(:floors)) == Tally { changes: 3, gained: 60, lost: 5 }
   expect totals.tally(:rule(:ties)) == Tally {}
+}
+
+test "the switch of accounts is a position's last step" {
+  auction = page([10], [bid(1, "ann", 90), bid(2, "bo", 50)])
+  entries = admission.screen(auction).entries
+  new_entries = account_with([("ann", 20)]).cut_entries(auction, entries)
+  expect compare(auction.positions, entries, new_entries, OldModule.run(auction)).changes == [
+    Change { position: 0, cause: :rule(:ties), before: sold(1, 51), after: sold(1, 50) },
+    Change { position: 0, cause: :budgets, before: sold(1, 50), after: sold(2, 21) },
+  ]
 }

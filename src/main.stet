@@ -87,17 +87,32 @@ fn clear(review: Review) {
 }
 
 fn compare(review: Review) {
+  has_budgets = review.budgets is not none
+  var old_account = opening_account(review.budgets), new_account = copy old_account
   var totals = attribution.Totals.new()
   each_auction(review.file, page => {
     entries = admission.screen(page).entries
-    comparison = attribution.compare(page.positions, entries, OldModule.run(page))
+    comparison = attribution.compare(
+      page.positions,
+      old_account.cut_entries(page, entries),
+      new_account.cut_entries(page, entries),
+      if has_budgets { OldModule.run(old_account.cut(page)) } else { OldModule.run(page) },
+    )
+
+    if has_budgets {
+      old_account.charge(page, comparison.old_sales)
+      new_account.charge(page, comparison.new_sales)
+    }
+
     totals.add(comparison)
     if not review.totals {
       print(comparison.changes.map(change => report.change(page, change)).join(""))
     }
   })
 
-  print(report.change_totals(totals))
+  print(report.cause_table(totals, has_budgets))
+  if has_budgets { print(report.spending_table(old_account, new_account)) }
+  print(report.revenue_change(totals))
   if totals.tally(:unexplained).changes > 0 {
     fail Failure { exit: :check_failed, message: "no rule explains some of the changes" }
   }

@@ -498,7 +498,7 @@ test "the cut amount counts for floors, deals and scores, and screening's reason
 
 test "a bad budgets file stops the run before any output, and is named with its line"
     with scenarios {
-  command = "clear"
+  command = each("clear", "compare")
   (line, message) = each(
     (`{"advertiser":"ann","budget":5}`, "advertiser ann is listed twice"),
     (`{"advertiser":"bo","budget":-1}`, `"budget": must be 0 to 1000000000000`),
@@ -524,5 +524,76 @@ test "after a bad auction line, what was printed stays and no statement follows"
     outcome = run_budgeted("clear", budget_line("ann", 70), input)
     expect outcome.stdout == "a, position 1: ann pays 60 (bid 1 offered 100, cut to 70, floor 10)\n"
     expect outcome.exit_code == 2 and outcome.stderr.starts_with("clearing: line 2: ")
+  })
+}
+
+// The old prices use up more of ann's budget in the first of these than the new ones do.
+fn three_auctions() -> Text {
+  one_position("a", 10, [bid(1, "ann", 100), bid(2, "ann", 80), bid(3, "bo", 30)])
+    + one_position("b", 10, [bid(1, "ann", 100), bid(2, "bo", 50)])
+    + one_position("c", 15, [bid(1, "ann", 100)])
+}
+
+test "compare keeps two accounts, and shows what their difference causes" with scenarios {
+  changes = """
+    a, position 1: own_bids -50 (bid 1 at 81 -> bid 1 at 31)
+    a, position 1: ties -1 (bid 1 at 31 -> bid 1 at 30)
+    b, position 1: budgets +30 (bid 2 at 20 -> bid 1 at 50)
+
+    """
+  totals = """
+    cause          changes  gained  lost  net
+    floors               0       0     0    0
+    deal_priority        0       0     0    0
+    own_bids             1       0    50  -50
+    rounding             0       0     0    0
+    ties                 1       0     1   -1
+    budgets              1      30     0  +30
+    unexplained          0       0     0    0
+    advertiser  budget  old  new  change
+    ann            100   96   95      -1
+    bo               -   20    0     -20
+    3 auctions: old revenue 116, new revenue 95, change -21
+
+    """
+  with_tool(() => {
+    expect run_budgeted("compare", budget_line("ann", 100), three_auctions())
+      == CommandResult { stdout: changes + totals }
+    expect run_budgeted("compare --totals", budget_line("ann", 100), three_auctions())
+      == CommandResult { stdout: totals }
+  })
+}
+
+test "an empty budgets file still gives the row for budgets and the table of spending"
+    with scenarios {
+  expected = """
+    cause          changes  gained  lost  net
+    floors               0       0     0    0
+    deal_priority        0       0     0    0
+    own_bids             0       0     0    0
+    rounding             0       0     0    0
+    ties                 1       0     1   -1
+    budgets              0       0     0    0
+    unexplained          0       0     0    0
+    advertiser  budget  old  new  change
+    ann              -   61   60      -1
+    1 auction: old revenue 61, new revenue 60, change -1
+
+    """
+  input = one_position("a", 10, [bid(1, "ann", 100), bid(2, "bo", 60)])
+  with_tool(() => {
+    expect run_budgeted("compare --totals", "", input) == CommandResult { stdout: expected }
+    expect run_budgeted("compare --totals", "", input + "nonsense").stdout == ""
+  })
+}
+
+test "an old sale that no budget covers stops the run" with scenarios {
+  command = "compare"
+  OldModule.run.answer_next([sold(1, 71)])
+  with_tool(() => {
+    expect run_budgeted(command, budget_line("ann", 70), three_auctions()) == CommandResult {
+      exit_code: 1,
+      stderr: "clearing: line 1: bid 1 was sold at 71, which no budget covers\n",
+    }
   })
 }

@@ -87,9 +87,10 @@ fn describe_sale(sale: Sale?) -> Text {
   if sale is some(sold) { "bid {sold.bid} at {sold.price}" } else { "empty" }
 }
 
-pub fn change_totals(totals: attribution.Totals) -> Text {
+pub fn cause_table(totals: attribution.Totals, has_budgets: Bool) -> Text {
   var rows: List<List<Text>> = [["cause", "changes", "gained", "lost", "net"]]
   for cause in attribution.causes {
+    if cause == :budgets and not has_budgets { continue }
     tally = totals.tally(cause)
     rows.push([
       cause_name(cause),
@@ -101,13 +102,35 @@ pub fn change_totals(totals: attribution.Totals) -> Text {
   }
 
   unicode.format_table(rows, [:left, :right, :right, :right, :right])
-    + "{totals.auctions.with_noun("auction", "auctions")}: old revenue {totals.old_revenue},"
+}
+
+pub fn spending_table(old_account: Account, new_account: Account) -> Text {
+  names = Set.of(old_account.balances.keys() + new_account.balances.keys())
+  var rows: List<List<Text>> = [["advertiser", "budget", "old", "new", "change"]]
+  for name in names.keys().sorted() {
+    before = old_account.balance(name)
+    after = new_account.balance(name)
+    rows.push([
+      name,
+      limit(before.budget),
+      "{before.spent}",
+      "{after.spent}",
+      signed(after.spent - before.spent),
+    ])
+  }
+
+  advertiser_table(rows)
+}
+
+pub fn revenue_change(totals: attribution.Totals) -> Text {
+  "{totals.auctions.with_noun("auction", "auctions")}: old revenue {totals.old_revenue},"
     + " new revenue {totals.new_revenue}, change {signed(totals.new_revenue - totals.old_revenue)}\n"
 }
 
 fn cause_name(cause: Cause) -> Str {
   match cause {
     :rule(rule) => rule.name
+    :budgets => "budgets"
     :unexplained => "unexplained"
   }
 }
