@@ -119,11 +119,21 @@ fn compare(review: Review) {
 }
 
 fn probe(review: Review) {
+  has_budgets = review.budgets is not none
+  var by_engine = List.filled(Engine.all.size, opening_account(review.budgets))
   var totals = probing.Totals.new()
   each_auction(review.file, page => {
     var text = ""
     for engine in Engine.all {
-      for result in probing.probe(engine, page) {
+      edit account = by_engine[Int(engine)]
+      probed = if has_budgets {
+        probing.probe(engine, account.cut(page))
+      } else {
+        probing.probe(engine, page)
+      }
+
+      if has_budgets { account.charge(page, probed.sales) }
+      for result in probed.probes {
         totals.add(engine, result.finding())
         if not review.totals { text.add(report.probe(page, engine, result)) }
       }

@@ -498,7 +498,7 @@ test "the cut amount counts for floors, deals and scores, and screening's reason
 
 test "a bad budgets file stops the run before any output, and is named with its line"
     with scenarios {
-  command = each("clear", "compare")
+  command = each("clear", "compare", "probe")
   (line, message) = each(
     (`{"advertiser":"ann","budget":5}`, "advertiser ann is listed twice"),
     (`{"advertiser":"bo","budget":-1}`, `"budget": must be 0 to 1000000000000`),
@@ -588,12 +588,49 @@ test "an empty budgets file still gives the row for budgets and the table of spe
 }
 
 test "an old sale that no budget covers stops the run" with scenarios {
-  command = "compare"
+  command = each("compare", "probe")
   OldModule.run.answer_next([sold(1, 71)])
   with_tool(() => {
     expect run_budgeted(command, budget_line("ann", 70), three_auctions()) == CommandResult {
       exit_code: 1,
       stderr: "clearing: line 1: bid 1 was sold at 71, which no budget covers\n",
     }
+  })
+}
+
+test "probe cuts each side by its own account" with scenarios {
+  expected = """
+    a, position 1: old price 81 is too_high (80 holds, 81 holds, 82 holds)
+    a, position 1: new price 30 is exact (29 loses, 30 holds, 31 holds)
+    b, position 1: old price 20 is exact (19 loses, 20 holds, 21 holds)
+    b, position 1: new price 50 is exact (49 loses, 50 holds, 51 holds)
+    c, position 1: old price 15 is exact (14 loses, 15 holds, 16 holds)
+    c, position 1: new price 15 is exact (14 loses, 15 holds, 16 holds)
+    prices  exact  too_high  too_low  erratic
+    old         2         1        0        0
+    new         3         0        0        0
+
+    """
+  with_tool(() => {
+    expect run_budgeted("probe", budget_line("ann", 100), three_auctions())
+      == CommandResult { stdout: expected }
+  })
+}
+
+test "a probe tries one unit more than is left, and a spent advertiser takes no part in it"
+    with scenarios {
+  // The tie in a goes to bo under the old rules. Under the new, it goes to ann, who spends all 40.
+  input = one_position("a", 0, [bid(1, "bo", 40), bid(2, "ann", 100)])
+    + one_position("b", 0, [bid(1, "ann", 100), bid(2, "bo", 60)])
+  expected = """
+    a, position 1: old price 40 is exact (39 loses, 40 holds, 41 holds)
+    a, position 1: new price 40 is exact (39 loses, 40 holds, 41 holds)
+    b, position 1: old price 41 is exact (40 loses, 41 holds, 42 holds)
+    b, position 1: new price 0 is exact (-1 out_of_range, 0 holds, 1 holds)
+
+    """
+  with_tool(() => {
+    expect run_budgeted("probe", budget_line("ann", 40), input).stdout.starts_with(expected)
+    expect OldModule.screen.calls.any(call => call.args.auction.bids.has(bid(2, "ann", 41)))
   })
 }

@@ -88,21 +88,26 @@ spec fn are_probes_of(probes: [Probe], sales: [Sale?]) -> Bool {
   }
 }
 
-// Returns a probe of each price that the engine sets.
-pub fn probe(engine: Engine, auction: Auction) -> List<Probe> {
+pub data Probed { sales: List<Sale?>, probes: List<Probe> }
+
+// Returns the engine's sales, and a probe of each price.
+pub fn probe(engine: Engine, auction: Auction) -> Probed {
   proved require has_no_repeats(auction)
 
   claim before outcome(ran, asked) { ran == engine and asked == auction }
   claim if succeeds {
     any Engine.run(ran, asked) returned sales {
-      ran == engine and asked == auction and are_probes_of(result, sales)
+      ran == engine
+        and asked == auction
+        and result.sales == sales
+        and are_probes_of(result.probes, sales)
     }
   }
 
   // As long as screening keeps its verdicts, every new price is found to be exact.
   claim every admitted: List<Int> {
     if succeeds and engine == :new_rules and has_admitted_just(admitted) {
-      every found in result { found.finding() == :exact }
+      every found in result.probes { found.finding() == :exact }
     }
   }
 
@@ -129,7 +134,7 @@ pub fn probe(engine: Engine, auction: Auction) -> List<Probe> {
     })
   }
 
-  probes
+  Probed { sales, probes }
 }
 
 fn outcome(engine: Engine, auction: Auction, winner: Bid, position: Size, amount: Int) -> Outcome {

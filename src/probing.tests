@@ -14,7 +14,7 @@ test judge {
 }
 
 fn old_findings(floors: [Money], bids: [Bid]) -> List<Finding> {
-  probe(:old_module, page(floors, bids)).map(result => result.finding())
+  probe(:old_module, page(floors, bids)).probes.map(result => result.finding())
 }
 
 test "probes show which way the old module's prices are off" {
@@ -28,12 +28,12 @@ test "a probe keeps the order of arrival" {
 }
 
 test "one unit more holds even if it wins a better position" {
-  expect probe(:new_rules, page([11, 10], [bid(1, "ann", 10)]))
+  expect probe(:new_rules, page([11, 10], [bid(1, "ann", 10)])).probes
     == [Probe { position: 1, price: 10, below: :loses, at: :holds, above: :holds }]
 }
 
 test "a better position holds under the old module too" {
-  expect probe(:old_module, page([11, 10], [bid(1, "ann", 10)]))
+  expect probe(:old_module, page([11, 10], [bid(1, "ann", 10)])).probes
     == [Probe { position: 1, price: 10, below: :loses, at: :holds, above: :holds }]
 }
 
@@ -43,7 +43,7 @@ test "a refused bid takes no part in a probe" {
     bid(2, "bo", 9000, category: "betting"),
     bid(2, "cy", 9000, deal: "gold"),
   )
-  expect probe(each(Engine.all), page([10], [bid(1, "ann", 90), refused]))
+  expect probe(each(Engine.all), page([10], [bid(1, "ann", 90), refused])).probes
     == [Probe { position: 0, price: 10, below: :loses, at: :holds, above: :holds }]
 }
 
@@ -57,16 +57,17 @@ test "a probe bids exactly one unit either side" {
     (12, Outcome.loses, Outcome.loses, Outcome.loses),
   )
   auction.deals[0].floor = floor
-  expect probe(:old_module, auction) == [Probe { position: 0, price: 10, below, at, above }]
+  expect probe(:old_module, auction).probes == [Probe { position: 0, price: 10, below, at, above }]
 }
 
 test "an amount that nobody can bid isn't tried" {
-  expect probe(:new_rules, page([0], [bid(1, "ann", 5)]))
+  expect probe(:new_rules, page([0], [bid(1, "ann", 5)])).probes
     == [Probe { position: 0, price: 0, below: :out_of_range, at: :holds, above: :holds }]
-  expect probe(:new_rules, page([max_money], [bid(1, "ann", max_money)]))
+  expect probe(:new_rules, page([max_money], [bid(1, "ann", max_money)])).probes
     == [Probe { position: 0, price: max_money, below: :loses, at: :holds, above: :out_of_range }]
 }
 
 test "every new price is exact" (floors: Floors, offers: Offers) {
-  expect probe(:new_rules, small_page(floors, offers)).all(result => result.finding() == :exact)
+  expect probe(:new_rules, small_page(floors, offers)).probes
+    .all(result => result.finding() == :exact)
 }
