@@ -42,4 +42,5 @@ With budgets, rules 1 to 6 hold within each auction, of the bids as cut.
 - In `compare` and `probe`, the old module and the new rules each keep their own account, charged at their own prices. `compare` switches the five rules on the bids as the old account cuts them, and then switches to the new account, under the cause `budgets`.
 - The amounts that a probe tries aren't cut, and spend nothing.
 - A table of advertisers has everyone who has a budget or won a position, even at a price of 0. It's sorted by the code points of the names as they were given, and a width counts code points, however wide a terminal draws them.
+- A statement's count of auctions has commas, as in `compare`'s last line: `20,000 auctions`. Money has none.
 - If the old module ever sold to a bid that isn't in the auction, or for more than its advertiser has left, a run with budgets would stop at that line with exit code 1, and print no table.
