@@ -3,6 +3,7 @@
 //
 // `auction.parse` claims `has_no_repeats`, and `admission.screen` claims `are_entries`. Two runs
 // share one list of `admitted` ids, which supposes that screening judges each bid alone.
+import ./accounts { Account, can_pay }
 import ./admission { Entry, are_entries, stands_for }
 import ./auction { Auction, Bid, Money, Sale, has_no_repeats }
 import ./clearing { Award, clear }
@@ -100,6 +101,18 @@ pub proof fn refused_bids_are_ignored(
   claim clear(auction.positions, entries) == clear(other.positions, other_entries)
 
   guarantees.order_is_ignored(auction.positions, entries, other_entries)
+}
+
+// Whatever the new rules sell in an auction that an account has cut, that account can pay for. So
+// it's the cut that keeps the new prices within budgets, and `Account.charge` never refuses them.
+pub proof fn new_prices_are_within_budgets(
+  account: Account,
+  auction: Auction,
+  admitted: [Int],
+  entries: [Entry],
+) {
+  require has_no_repeats(auction), are_entries(entries, account.cut(auction), admitted)
+  claim can_pay(account, auction, clearing.sales(auction.positions, entries))
 }
 
 // Whether these are the new rules' sales for the auction, when screening admits the given ids.
