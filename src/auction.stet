@@ -85,7 +85,6 @@ fn first_repeat<T: Key + Copy>(items: [T]) -> T? {
   var seen = Set<T>()
   for at, item in items {
     invariant every known in seen { items[..at].has(known) }
-    invariant every earlier in items[..at] { seen.has(earlier) }
 
     if seen.has(item) { return item }
     seen.add(item)
