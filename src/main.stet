@@ -73,14 +73,19 @@ fn generate(batch: Batch) {
 }
 
 fn clear(review: Review) {
-  has_statement = review.totals or review.budgets is not none
+  has_budgets = review.budgets is not none
+  has_statement = has_budgets or review.totals
   var account = opening_account(review.budgets)
   each_auction(review.file, page => {
-    screened = admission.screen(page)
-    awards = clearing.clear(page.positions, account.cut_entries(page, screened.entries))
-    refusals = account.refusals(page, screened.refusals)
+    var screened = admission.screen(page)
+    if has_budgets {
+      screened.entries = account.cut_entries(page, screened.entries)
+      screened.refusals = account.refusals(page, screened.refusals)
+    }
+
+    awards = clearing.clear(page.positions, screened.entries)
     if has_statement { account.charge(page, clearing.sales_of(awards)) }
-    if not review.totals { print(report.awards(page, awards, refusals)) }
+    if not review.totals { print(report.awards(page, awards, screened.refusals)) }
   })
 
   if has_statement { print(report.statement(account)) }
