@@ -1,6 +1,6 @@
 # Ad auction clearing prices
 
-An advertising exchange fills several positions on a page from competing bids. This command keeps the bid screening of the exchange's old Go module, which is in exchange/, and replaces its ranking and pricing. Each winner pays the least that would hold its position. The command compares the old prices with the new, probes both, and says which rule causes each change in revenue.
+An advertising exchange fills several positions on a page from competing bids. This command keeps the bid screening of the exchange's old Go module, which is in exchange/, and replaces its ranking and pricing. Each winner pays the least that would hold its position. The command compares the old prices with the new, probes both, and says which rule causes each change in revenue. It can hold advertisers to budgets, and show what each spends.
 
 ## Running it
 `stet build` needs Go and a C compiler. It writes tmp/main, and the folder tmp/main.foreign that has to stay beside it.
@@ -9,6 +9,7 @@ An advertising exchange fills several positions on a page from competing bids. T
     tmp/main compare examples/auctions.jsonl    # each change with its rule, and totals by cause
     tmp/main probe examples/auctions.jsonl      # bids one unit either side of each old and new price
     tmp/main generate --count 1000 --seed 1 | tmp/main compare --totals
+    tmp/main clear --budgets examples/budgets.jsonl examples/auctions.jsonl
 
 The second one prints:
 
@@ -27,7 +28,7 @@ The second one prints:
 
 A probe calls a price `exact` if it's the least that holds the position, `too_high` if one unit less holds it too, `too_low` if the price itself doesn't, and `erratic` if a lower bid holds where a higher one doesn't. Each price takes three more runs of its auction, so `probe` is the slow command: about 16 seconds for 100,000 made-up auctions, and 30 for one auction with 500 positions and 2,000 bids. The others take time in proportion to an auction's positions times its bids: with 20,000 of each, `clear` takes about 6 seconds and `compare` 30.
 
-The exit code is 1 if a change is unexplained, a new price isn't exact, or screening admits a bid whose advertiser or deal isn't listed. It's 2 for bad input or options or a missing tmp/main.foreign, and 3 if a command's output was lost. It's 101 after a crash, or if the text of `--help` was lost.
+The exit code is 1 if a change is unexplained, a new price isn't exact, screening admits a bid whose advertiser or deal isn't listed, or the old module makes a sale that no budget covers. It's 2 for bad input, budgets or options or a missing tmp/main.foreign, and 3 if a command's output was lost. It's 101 after a crash, or if the text of `--help` was lost.
 
 ## Input
 Each line is an auction in JSON, as in examples/auctions.jsonl.
@@ -44,7 +45,7 @@ Each line is an auction in JSON, as in examples/auctions.jsonl.
 Money is in whole units from 0 to 10^12. A quality is in thousandths from 1 to 10^6, and is 1000 if left out. These limits keep the old module's 64-bit scores from overflowing.
 
 ## The rules
-Positions are sold from the best down. Each goes to the first bid that meets the floor that applies to it and whose advertiser hasn't won yet, in order of deal priority, then amount times quality, then the declared order. NOTES.md has the choices that the brief left open.
+Positions are sold from the best down. Each goes to the first bid that meets the floor that applies to it and whose advertiser hasn't won yet, in order of deal priority, then amount times quality, then the declared order. NOTES.md has the rules that the brief left open.
 
 `compare` switches these from old to new one at a time, from the top, and puts each change down to the rule just switched.
 
@@ -56,12 +57,39 @@ Positions are sold from the best down. Each goes to the first bid that meets the
 | `rounding` | Scores are rounded to whole units | Scores are exact |
 | `ties` | The first to arrive wins, and the price is always enough to exceed the runner-up's score | The declared order wins, and whoever would win the tie only has to match the score |
 
+## Budgets
+`clear`, `compare` and `probe` take `--budgets FILE`. Each line is like `{"advertiser":"ann","budget":100}`, with a budget from 0 to 10^12 for the whole run. An advertiser with no line has no limit.
+
+Auctions run in input order, and each price comes off its winner's budget. A bid above what its advertiser has left at the auction's start is cut to that amount, which is then the bid for every rule. An advertiser with 0 left takes no part.
+
+`clear` shows each winning bid that was cut, refuses bids as `no_budget`, and ends with a statement. `clear --totals` prints the statement alone, with or without budgets. The last command above prints:
+
+    news, position 1: ann pays 23 (bid 1 offered 90, cut to 40, floor 10)
+    news, position 2: bo pays 10 (bid 3 offered 45, floor 10)
+    news, bid 4: refused, unknown_advertiser
+    sport, position 1: bo pays 40 (bid 2 offered 90, floor 40)
+    games, position 1: bo pays 35 (bid 1 offered 50, floor 10)
+    games, position 2: empty
+    advertiser  budget  wins  spent  left
+    ann             40     1     23    17
+    bo             100     3     85    15
+    3 auctions: revenue 108
+
+In `compare` and `probe`, the old module and the new rules start with the same budgets, and each keeps its own account. `compare` switches the five rules on the bids as the old account cuts them. One more step switches to the new account, under the cause `budgets`, and a second table gives each advertiser's old and new spending. `probe` tests each side's sales on the auction as its own account cuts it. The amounts that it tries aren't cut, and spend nothing.
+
 ## What's proved
 Nothing is proved of Go code. A rule marked † compares two runs, and supposes that screening gives a bid the same verdict in both, whatever its amount and the other bids. That's only tested.
 
 From a line of input to ranking:
 - A line that decodes is accepted unchanged if it repeats no name in the auction's `advertisers`, no deal's id and no bid's id, and is refused otherwise. Every auction that a command sends to the new ranking, a probe's rerun included, has no such repeats.
-- Screening is given the auction unchanged. The bids that go to ranking are those that it admits and no others, in their order of arrival, each with its own amount and quality, its advertiser's place and its deal's terms. Every other bid is listed as refused, with screening's reason.
+- Screening is given the auction unchanged. Before any cut for budgets, the bids that go to ranking are those that it admits and no others, in their order of arrival, each with its own amount and quality, its advertiser's place and its deal's terms. Every other bid is listed as refused, with screening's reason.
+
+Of budgets:
+- A line that decodes gives its advertiser that budget and changes no other, and is refused if the advertiser already has one.
+- Cutting an auction drops the bids of those with 0 left, lowers each bid above what's left to that amount, and changes nothing else. Cutting the admitted bids gives the admitted bids of that cut auction, in the same order, so the rules below hold of the bids as cut.
+- A bid is refused as `no_budget` exactly if screening admitted it and its advertiser has 0 left. All refusals are in order of arrival.
+- Each sale is charged to the advertiser whose bid won it and to no other, and charging changes no budget. In each account, advertisers' spending adds up to the revenue, which is the sum of the prices charged.
+- No account ever has an advertiser over its budget. For the new prices, the cut is proved to be enough for that. For the old ones, it's checked on every sale.
 
 Of the new ranking and pricing, for any such auction:
 - No winner pays more than its bid or less than its floor, and no advertiser wins twice.
@@ -72,9 +100,10 @@ Of the new ranking and pricing, for any such auction:
 - Nor does adding, changing or removing bids that screening refuses. †
 
 Of `compare`, which replays each auction as it switches the rules:
-- With every rule new, the replay gives the new sales. So a change is `unexplained` exactly where the Go module's sale differs from the replay with every rule old.
+- With every rule new, the replay gives the new rules' sales for the same bids. So a change is `unexplained` exactly where the Go module's sale differs from the replay with every rule old.
 - A rule's changes are the positions whose sale differs before and after it's switched, each listed once. That each switch does what the table of causes says is only tested.
-- Each change is counted under its own cause, as a gain or a loss. The totals by cause, with `unexplained`, add up to the new revenue less the old.
+- The changes under `budgets` are the positions whose new sale differs between the old account's bids and the new account's, each listed once.
+- Each change is counted under its own cause, as a gain or a loss. The totals by cause, with `budgets` and `unexplained`, add up to the new revenue less the old.
 
 Of `probe`:
 - Each sale, old or new, gets one probe, which tries the winning bid at the price and at one unit either side, unless that's out of range. The old module reruns the old sales, and the new rules the new.
@@ -88,9 +117,10 @@ The proofs stop at these values: they don't cover decoding or printing. They're 
 - The Go module and the code that converts for it: screening's reasons and their order, that a verdict ignores amounts and other bids, and the old prices.
 - That the replay with every rule old matches the Go module, and that each later step matches a slow model of the table of causes.
 - Decoding JSON and its ranges, making up auctions, and which way the probes find old prices to be off.
+- That each command cuts by the right account and charges it the right sales, so that `compare`'s new spending is what `clear` charges and its table adds up to its revenue line. All three commands are tested against a slow model of budgets.
 - That each command passes these parts the right values, the order and the text of what it prints, the probes' totals and the exit codes.
 
 The new prices are also tested against a slow model that tries every amount.
 
 ## What's checked as it runs
-`compare` checks on every auction that its replay starts at the Go module's sales and ends at the new ones, and reports any gap as `unexplained`. The size and the ranges of each answer from Go are checked on every call, and so is that the auction lists each admitted bid's advertiser and deal, before the new ranking sees it.
+`compare` checks on every auction that its replay starts at the Go module's sales and ends at the new ones, and reports any gap as `unexplained`. The size and the ranges of each answer from Go are checked on every call, and so is that the auction lists each admitted bid's advertiser and deal, before the new ranking sees it. With budgets, every sale is checked against what its advertiser has left before it's charged or printed.

@@ -111,7 +111,7 @@ spec fn reason_for(account: Account, bid: Bid, screened_out: [Refusal]) -> Reaso
   if takes_part(account, bid.advertiser) { none } else { :no_budget }
 }
 
-// Returns screening's refusals and those for want of a budget, in the order of the bids.
+// Returns screening's refusals and the `no_budget` ones, in the order of the bids.
 pub fn Account.refusals(self, auction: Auction, screened_out: [Refusal]) -> List<Refusal> {
   claim if screened_out.all_distinct(refusal => refusal.bid) {
     result == auction.bids.filter_map(bid => Refusal {

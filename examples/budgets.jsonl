@@ -1,0 +1,2 @@
+{"advertiser":"ann","budget":40}
+{"advertiser":"bo","budget":100}
