@@ -7,6 +7,7 @@ import ./accounts { Account, Unpayable }
 import ./admission { WronglyAdmitted }
 import ./attribution
 import ./auction { Auction, Repeat }
+import ./billing { Multiple }
 import ./clearing
 import ./made_up
 import ./old_module { OldModule }
@@ -15,10 +16,10 @@ import ./report
 
 // Prices ad auctions. FILE has an auction in JSON on each line, and is standard input if left out.
 type Command =
-  | generate(Batch)  // print made-up auctions
-  | clear(Review)    // print each position's winner and price under the new rules
-  | compare(Review)  // attribute each change from the old prices to a rule, and total them
-  | probe(Review)    // bid one unit either side of each old and new price
+  | generate(Batch)          // print made-up auctions
+  | clear(Review, Rounding)  // print each position's winner and price under the new rules
+  | compare(Review)          // attribute each change from the old prices to a rule, and total them
+  | probe(Review)            // bid one unit either side of each old and new price
 
 data Batch {
   count: Size = 1000,  // make N auctions
@@ -32,9 +33,14 @@ data Review {
   totals: Bool,  // print only the totals
 }
 
+data Rounding {
+  round_to: Multiple?,  // round each new price up to a multiple of N, but never above its bid
+}
+
 Command is cli.Cli
 Batch is cli.Cli
 Review is cli.Cli { file as "FILE" }
+Rounding is cli.Cli
 
 table Exit     | code: u8 {
   check_failed | 1
@@ -60,7 +66,7 @@ fn main() -> u8 {
 fn run(command: Command) {
   match command {
     :generate(batch) => generate(batch)
-    :clear(review) => clear(review)
+    :clear(review, rounding) => clear(review, rounding.round_to)
     :compare(review) => compare(review)
     :probe(review) => probe(review)
   }
@@ -72,7 +78,7 @@ fn generate(batch: Batch) {
   }
 }
 
-fn clear(review: Review) {
+fn clear(review: Review, round_to: Multiple?) {
   has_budgets = review.budgets is not none
   has_statement = has_budgets or review.totals
   var account = opening_account(review.budgets)
@@ -83,7 +89,7 @@ fn clear(review: Review) {
       screened.refusals = account.refusals(page, screened.refusals)
     }
 
-    awards = clearing.clear(page.positions, screened.entries)
+    awards = billing.round_up(clearing.clear(page.positions, screened.entries), round_to)
     if has_statement { account.charge(page, clearing.sales_of(awards)) }
     if not review.totals { print(report.awards(page, awards, screened.refusals)) }
   })

@@ -635,6 +635,131 @@ test "a probe tries one unit more than is left, and a spent advertiser takes no 
   })
 }
 
+// With `--round-to 10`, these have a price of 0, one that's set by a deal and one by a quality.
+fn uneven_auctions() -> Text {
+  advertisers: List<Text> = ["ann", "bo", "cy"]
+  news = Auction {
+    id: "news",
+    positions: [10, 10, 0, 5].map(floor => Position { floor }),
+    advertisers,
+    bids: [bid(1, "ann", 95), bid(2, "bo", 63), bid(3, "cy", 39)],
+  }
+
+  sport = Auction {
+    id: "sport",
+    positions: [Position { floor: 30 }],
+    advertisers,
+    deals: [Deal { id: "gold", priority: 1, floor: 42, advertisers: ["bo"] }],
+    bids: [bid(1, "ann", 200), bid(2, "bo", 88, deal: "gold")],
+  }
+
+  "{json.encode(news)}\n{json.encode(sport)}\n"
+    + one_position("games", 10, [bid(1, "ann", 90, 1500), bid(2, "bo", 70)])
+}
+
+test "clear rounds each price up, and the statement counts that" with scenarios {
+  sales = """
+    news, position 1: ann pays 70 (bid 1 offered 95, floor 10)
+    news, position 2: bo pays 40 (bid 2 offered 63, floor 10)
+    news, position 3: cy pays 0 (bid 3 offered 39, floor 0)
+    news, position 4: empty
+    sport, position 1: bo pays 50 (bid 2 offered 88, floor 42)
+    games, position 1: ann pays 50 (bid 1 offered 90, floor 10)
+
+    """
+  statement = """
+    advertiser  budget  wins  spent  left
+    ann              -     2    125     -
+    bo               -     2    100     -
+    cy               -     1      0     -
+    3 auctions: revenue 225
+
+    """
+  with_tool(() => {
+    expect run_command("clear --round-to 10", input: uneven_auctions())
+      == CommandResult { stdout: sales }
+    expect run_command("clear --round-to 25 --totals", input: uneven_auctions())
+      == CommandResult { stdout: statement }
+  })
+}
+
+// With a budget of 98, ann can afford b after paying 41 for a, but not after paying 50.
+fn close_auctions() -> Text {
+  one_position("a", 10, [bid(1, "ann", 100), bid(2, "bo", 41)])
+    + one_position("b", 10, [bid(1, "ann", 100), bid(2, "bo", 55)])
+    + one_position("c", 10, [bid(1, "ann", 100), bid(2, "bo", 13)])
+}
+
+test "the rounded price comes off the budget" with scenarios {
+  expected = """
+    a, position 1: ann pays 50 (bid 1 offered 100, cut to 98, floor 10)
+    b, position 1: bo pays 50 (bid 2 offered 55, floor 10)
+    c, position 1: ann pays 20 (bid 1 offered 100, cut to 48, floor 10)
+    advertiser  budget  wins  spent  left
+    ann             98     2     70    28
+    bo               -     1     50     -
+    3 auctions: revenue 120
+
+    """
+  with_tool(() => {
+    expect run_budgeted("clear --round-to 10", budget_line("ann", 98), close_auctions())
+      == CommandResult { stdout: expected }
+  })
+}
+
+// The next multiple of 10 is above bo's bid in a, and above a budget of 47 for ann in b.
+fn tight_auctions() -> Text {
+  one_position("a", 41, [bid(1, "bo", 45)])
+    + one_position("b", 41, [bid(1, "ann", 100)])
+    + one_position("c", 0, [bid(1, "ann", 100)])
+}
+
+test "rounding never takes a price above the bid, or above what's left" with scenarios {
+  expected = """
+    a, position 1: bo pays 45 (bid 1 offered 45, floor 41)
+    b, position 1: ann pays 47 (bid 1 offered 100, cut to 47, floor 41)
+    c, position 1: empty
+    c, bid 1: refused, no_budget
+    advertiser  budget  wins  spent  left
+    ann             47     1     47     0
+    bo               -     1     45     -
+    3 auctions: revenue 92
+
+    """
+  with_tool(() => {
+    expect run_budgeted("clear --round-to 10", budget_line("ann", 47), tight_auctions())
+      == CommandResult { stdout: expected }
+  })
+}
+
+test "an advertiser with too little left for any floor simply loses" with scenarios {
+  command = each("clear", "clear --round-to 10")
+  input = one_position("a", 10, [bid(1, "ann", 100), bid(2, "bo", 60)])
+  with_tool(() => {
+    expect run_budgeted(command, budget_line("ann", 9), input).stdout
+      .starts_with("a, position 1: bo pays 10 (bid 2 offered 60, floor 10)\nadvertiser ")
+  })
+}
+
+test "--round-to takes a whole number from 1 to 10^12, and probe doesn't take it" with scenarios {
+  command = "clear"
+  with_tool(() => {
+    for value in ["0", "-10", "1000000000001", "99999999999999999999", "2.5", "ten", ""] {
+      outcome = run_command("{command} examples --round-to {value}")
+      expect outcome.exit_code == 2 and outcome.stdout == ""
+      expect outcome.stderr.starts_with("clearing: --round-to ")
+    }
+
+    expect run_command("{command} examples --round-to 1").stdout.contains("news, position 1: ")
+    expect run_command("{command} examples --totals --round-to 1000000000000").stdout
+      .contains("revenue 250")
+    expect run_command("probe examples --round-to 10") == CommandResult {
+      exit_code: 2,
+      stderr: "clearing: unknown option --round-to (see --help)\n",
+    }
+  })
+}
+
 // A slow model of budgets, written from the rules in NOTES.md. It rewrites each auction with its
 // bids cut, and keeps the books in plain maps. Commands with no budgets then give the right
 // answers.
