@@ -1,17 +1,19 @@
 // Attributes the change in revenue to rules. It goes from the old module's sales to the new ones by
-// switching one rule at a time, and whatever changes at a step is put down to that step's rule. A
-// last step goes from the bids as the old account cuts them to the bids as the new one does.
+// switching one rule at a time, and whatever changes at a step is put down to that step's rule. The
+// next step goes from the bids as the old account cuts them to the bids as the new one does, and
+// the last rounds the prices up.
 import ./admission { Entry }
 import ./auction { Position, Sale }
+import ./billing { Multiple }
 import ./clearing
 import ./replay { Rule }
 
 // A change is unexplained if the replay doesn't start at the old module's sales, or doesn't end at
 // the new ones. That means that the two differ in a way that no Rule describes.
-pub type Cause = rule(Rule) | budgets | unexplained
+pub type Cause = rule(Rule) | budgets | billing | unexplained
 
 pub const causes: List<Cause> =
-  Rule.all.map(rule => Cause.rule(rule)) + [Cause.budgets, Cause.unexplained]
+  Rule.all.map(rule => Cause.rule(rule)) + [Cause.budgets, Cause.billing, Cause.unexplained]
 
 // A position whose winner or price changed at one step.
 pub data Change { position: Size, cause: Cause, before: Sale?, after: Sale? }
@@ -82,15 +84,26 @@ pub fn compare(
   entries: [Entry],
   new_entries: [Entry],
   old_sales: [Sale?],
+  round_to: Multiple?,
 ) -> Comparison {
   require old_sales.size == positions.size
-  claim result.old_sales == old_sales and result.new_sales == clearing.sales(positions, new_entries)
+  claim result.old_sales == old_sales
+  claim result.new_sales
+    == clearing.sales_of(billing.round_up(clearing.clear(positions, new_entries), round_to))
 
   // A rule gets just the changes that come of switching it, once those above it are switched.
   claim are_attributed(result.changes, Rule.all.size, positions, entries)
 
   // Budgets get just the changes that come of switching accounts, once every rule is new.
-  claim lists(result.changes, :budgets, clearing.sales(positions, entries), result.new_sales)
+  claim lists(
+    result.changes,
+    :budgets,
+    clearing.sales(positions, entries),
+    clearing.sales(positions, new_entries),
+  )
+
+  // Billing gets just the changes that come of rounding up the new account's prices.
+  claim lists(result.changes, :billing, clearing.sales(positions, new_entries), result.new_sales)
 
   // A change is unexplained just where the old module departs from the old rules.
   claim if entries.all_distinct(entry => entry.bid) {
@@ -115,13 +128,18 @@ pub fn compare(
     sales = switched
   }
 
-  cleared = clearing.sales(positions, entries)
+  awards = clearing.clear(positions, entries)
+  cleared = clearing.sales_of(awards)
   prove replay.are_all(Rule.all)
   proof causes_stay_apart(changes, differences(:unexplained, sales, cleared))
   changes += differences(:unexplained, sales, cleared)
-  new_sales = if new_entries == entries { cleared } else { clearing.sales(positions, new_entries) }
-  proof causes_stay_apart(changes, differences(:budgets, cleared, new_sales))
-  changes += differences(:budgets, cleared, new_sales)
+  new_awards = if new_entries == entries { awards } else { clearing.clear(positions, new_entries) }
+  unrounded = clearing.sales_of(new_awards)
+  proof causes_stay_apart(changes, differences(:budgets, cleared, unrounded))
+  changes += differences(:budgets, cleared, unrounded)
+  new_sales = clearing.sales_of(billing.round_up(new_awards, round_to))
+  proof causes_stay_apart(changes, differences(:billing, unrounded, new_sales))
+  changes += differences(:billing, unrounded, new_sales)
   prove are_attributed(changes, Rule.all.size, positions, entries)
   spec unsorted = changes
   changes.sort_by(change => change.position)

@@ -5,9 +5,9 @@ import ./samples { Floors, Offers, account_with, bid, page, small_page, sold }
 
 const primes = [101, 211, 307, 401, 503, 601, 701, 809, 907, 1009, 1103, 1201]
 
-fn compared(auction: Auction) -> Comparison {
+fn compared(auction: Auction, round_to: Multiple? = none) -> Comparison {
   entries = admission.screen(auction).entries
-  compare(auction.positions, entries, entries, OldModule.run(auction))
+  compare(auction.positions, entries, entries, OldModule.run(auction), round_to)
 }
 
 fn amounts(floors: [Money], bids: [Bid]) -> List<(Cause, Int)> {
@@ -43,7 +43,7 @@ test "a price that the old rules don't give is unexplained" {
 }
 
 test "a position's changes lead from its old sale to its new one" (floors: Floors, offers: Offers) {
-  comparison = compared(small_page(floors, offers))
+  comparison = compared(small_page(floors, offers), each(none, 7))
   var sales = copy comparison.old_sales
   for change in comparison.changes {
     expect change.cause != :unexplained and change.before == sales[change.position]
@@ -105,12 +105,18 @@ test "totals keep gains and losses apart" {
   expect totals.tally(:rule(:ties)) == Tally {}
 }
 
-test "the switch of accounts is a position's last step" {
+test "the switch of accounts comes after the rules, and rounding up after that" {
   auction = page([10], [bid(1, "ann", 90), bid(2, "bo", 50)])
   entries = admission.screen(auction).entries
   new_entries = account_with([("ann", 20)]).cut_entries(auction, entries)
-  expect compare(auction.positions, entries, new_entries, OldModule.run(auction)).changes == [
+  old_sales = OldModule.run(auction)
+  unrounded: List<Change> = [
     Change { position: 0, cause: :rule(:ties), before: sold(1, 51), after: sold(1, 50) },
     Change { position: 0, cause: :budgets, before: sold(1, 50), after: sold(2, 21) },
   ]
+
+  expect compare(auction.positions, entries, new_entries, old_sales, none).changes == unrounded
+  expect compare(auction.positions, entries, new_entries, old_sales, 10).changes
+    == unrounded
+      + [Change { position: 0, cause: :billing, before: sold(2, 21), after: sold(2, 30) }]
 }

@@ -16,10 +16,14 @@ import ./report
 
 // Prices ad auctions. FILE has an auction in JSON on each line, and is standard input if left out.
 type Command =
-  | generate(Batch)          // print made-up auctions
-  | clear(Review, Rounding)  // print each position's winner and price under the new rules
-  | compare(Review)          // attribute each change from the old prices to a rule, and total them
-  | probe(Review)            // bid one unit either side of each old and new price
+  // print made-up auctions
+  | generate(Batch)
+  // print each position's winner and price under the new rules
+  | clear(Review, Rounding)
+  // attribute each change from the old prices to a rule, and total them
+  | compare(Review, Rounding)
+  // bid one unit either side of each old and new price
+  | probe(Review)
 
 data Batch {
   count: Size = 1000,  // make N auctions
@@ -67,7 +71,7 @@ fn run(command: Command) {
   match command {
     :generate(batch) => generate(batch)
     :clear(review, rounding) => clear(review, rounding.round_to)
-    :compare(review) => compare(review)
+    :compare(review, rounding) => compare(review, rounding.round_to)
     :probe(review) => probe(review)
   }
 }
@@ -97,7 +101,7 @@ fn clear(review: Review, round_to: Multiple?) {
   if has_statement { print(report.statement(account)) }
 }
 
-fn compare(review: Review) {
+fn compare(review: Review, round_to: Multiple?) {
   has_budgets = review.budgets is not none
   var old_account = opening_account(review.budgets), new_account = copy old_account
   var totals = attribution.Totals.new()
@@ -108,6 +112,7 @@ fn compare(review: Review) {
       old_account.cut_entries(page, entries),
       new_account.cut_entries(page, entries),
       if has_budgets { OldModule.run(old_account.cut(page)) } else { OldModule.run(page) },
+      round_to,
     )
 
     if has_budgets {
@@ -121,7 +126,7 @@ fn compare(review: Review) {
     }
   })
 
-  print(report.cause_table(totals, has_budgets))
+  print(report.cause_table(totals, has_budgets, round_to is not none))
   if has_budgets { print(report.spending_table(old_account, new_account)) }
   print(report.revenue_change(totals))
   if totals.tally(:unexplained).changes > 0 {

@@ -741,8 +741,98 @@ test "an advertiser with too little left for any floor simply loses" with scenar
   })
 }
 
+test "compare puts rounding up down to billing" with scenarios {
+  expected = """
+    news, position 1: ties -1 (bid 1 at 64 -> bid 1 at 63)
+    news, position 1: billing +7 (bid 1 at 63 -> bid 1 at 70)
+    news, position 2: ties -1 (bid 2 at 40 -> bid 2 at 39)
+    news, position 2: billing +1 (bid 2 at 39 -> bid 2 at 40)
+    sport, position 1: deal_priority -46 (bid 2 at 88 -> bid 2 at 42)
+    sport, position 1: billing +8 (bid 2 at 42 -> bid 2 at 50)
+    games, position 1: billing +3 (bid 1 at 47 -> bid 1 at 50)
+    cause          changes  gained  lost  net
+    floors               0       0     0    0
+    deal_priority        1       0    46  -46
+    own_bids             0       0     0    0
+    rounding             0       0     0    0
+    ties                 2       0     2   -2
+    billing              4      19     0  +19
+    unexplained          0       0     0    0
+    3 auctions: old revenue 239, new revenue 210, change -29
+
+    """
+  with_tool(() => {
+    expect run_command("compare --round-to 10", input: uneven_auctions())
+      == CommandResult { stdout: expected }
+  })
+}
+
+test "what rounded prices do to later auctions falls under budgets" with scenarios {
+  expected = """
+    a, position 1: ties -1 (bid 1 at 42 -> bid 1 at 41)
+    a, position 1: billing +9 (bid 1 at 41 -> bid 1 at 50)
+    b, position 1: ties -1 (bid 1 at 56 -> bid 1 at 55)
+    b, position 1: budgets -6 (bid 1 at 55 -> bid 2 at 49)
+    b, position 1: billing +1 (bid 2 at 49 -> bid 2 at 50)
+    c, position 1: budgets +3 (bid 2 at 10 -> bid 1 at 13)
+    c, position 1: billing +7 (bid 1 at 13 -> bid 1 at 20)
+    cause          changes  gained  lost  net
+    floors               0       0     0    0
+    deal_priority        0       0     0    0
+    own_bids             0       0     0    0
+    rounding             0       0     0    0
+    ties                 2       0     2   -2
+    budgets              2       3     6   -3
+    billing              3      17     0  +17
+    unexplained          0       0     0    0
+    advertiser  budget  old  new  change
+    ann             98   98   70     -28
+    bo               -   10   50     +40
+    3 auctions: old revenue 108, new revenue 120, change +12
+
+    """
+  with_tool(() => {
+    expect run_budgeted("compare --round-to 10", budget_line("ann", 98), close_auctions())
+      == CommandResult { stdout: expected }
+  })
+}
+
+test "billing has its row even if it changes nothing" with scenarios {
+  expected = """
+    cause          changes  gained  lost  net
+    floors               0       0     0    0
+    deal_priority        1       0    46  -46
+    own_bids             0       0     0    0
+    rounding             0       0     0    0
+    ties                 2       0     2   -2
+    billing              0       0     0    0
+    unexplained          0       0     0    0
+    3 auctions: old revenue 239, new revenue 191, change -48
+
+    """
+  with_tool(() => {
+    expect run_command("compare --round-to 1 --totals", input: uneven_auctions())
+      == CommandResult { stdout: expected }
+  })
+}
+
+test "compare stops a rounded price at the bid as the new account cuts it" with scenarios {
+  // After a, ann has 49 left in the old account and 45 in the new.
+  input = one_position("a", 41, [bid(1, "ann", 45)]) + one_position("b", 41, [bid(1, "ann", 100)])
+  changes = """
+    a, position 1: billing +4 (bid 1 at 41 -> bid 1 at 45)
+    b, position 1: billing +4 (bid 1 at 41 -> bid 1 at 45)
+
+    """
+  with_tool(() => {
+    outcome = run_budgeted("compare --round-to 10", budget_line("ann", 90), input)
+    expect outcome.exit_code == 0 and outcome.stdout.starts_with(changes + "cause ")
+    expect advertiser_rows(outcome.stdout) == ["ann 90 82 90 +8"]
+  })
+}
+
 test "--round-to takes a whole number from 1 to 10^12, and probe doesn't take it" with scenarios {
-  command = "clear"
+  command = each("clear", "compare")
   with_tool(() => {
     for value in ["0", "-10", "1000000000001", "99999999999999999999", "2.5", "ten", ""] {
       outcome = run_command("{command} examples --round-to {value}")

@@ -87,10 +87,11 @@ fn describe_sale(sale: Sale?) -> Text {
   if sale is some(sold) { "bid {sold.bid} at {sold.price}" } else { "empty" }
 }
 
-pub fn cause_table(totals: attribution.Totals, has_budgets: Bool) -> Text {
+pub fn cause_table(totals: attribution.Totals, has_budgets: Bool, has_billing: Bool) -> Text {
   var rows: List<List<Text>> = [["cause", "changes", "gained", "lost", "net"]]
   for cause in attribution.causes {
     if cause == :budgets and not has_budgets { continue }
+    if cause == :billing and not has_billing { continue }
     tally = totals.tally(cause)
     rows.push([
       cause_name(cause),
@@ -131,6 +132,7 @@ fn cause_name(cause: Cause) -> Str {
   match cause {
     :rule(rule) => rule.name
     :budgets => "budgets"
+    :billing => "billing"
     :unexplained => "unexplained"
   }
 }
