@@ -850,11 +850,16 @@ test "--round-to takes a whole number from 1 to 10^12, and probe doesn't take it
   })
 }
 
-// A slow model of budgets, written from the rules in NOTES.md. It rewrites each auction with its
-// bids cut, and keeps the books in plain maps. Commands with no budgets then give the right
-// answers.
+// A slow model of budgets and round amounts, written from the rules in NOTES.md. It rewrites each
+// auction with its bids cut, rounds a price up a unit at a time, and keeps the books in plain maps.
+// Commands with no budgets then give the right answers.
 
-data Books { budgets: Map<Text, Int>, spent: Map<Text, Int> = Map(), wins: Map<Text, Int> = Map() }
+data Books {
+  budgets: Map<Text, Int>,
+  round_to: Int = 1,
+  spent: Map<Text, Int> = Map(),
+  wins: Map<Text, Int> = Map(),
+}
 
 fn Books.spent_by(self, name: Str) -> Int { @spent.get(name) else 0 }
 
@@ -875,7 +880,9 @@ fn Books.run(edit self, engine: Engine, whole: Auction) -> Auction {
 
   for offer in cut.bids {
     sale = sales.first_where(each_sale => each_sale?.bid == offer.id) else continue
-    @spent.get_or_insert(offer.advertiser, 0) += sale?.price else 0
+    var price: Int = sale?.price else 0
+    while price % @round_to != 0 and price < offer.amount { price += 1 }
+    @spent.get_or_insert(offer.advertiser, 0) += price
     @wins.increment(offer.advertiser)
   }
 
@@ -893,8 +900,9 @@ fn lines_with(output: Str, words: Str) -> List<Text> {
   output.lines().filter(line => line.contains(words)).map(line => "{line}")
 }
 
-fn expect_budgets_match_the_model(budgets: Map<Text, Int>, pages: [Auction]) {
-  var old_books = Books { budgets }, new_books = Books { budgets }
+fn expect_budgets_match_the_model(budgets: Map<Text, Int>, pages: [Auction], round_to: Int?) {
+  option = if round_to is some(multiple) { " --round-to {multiple}" } else { "" }
+  var old_books = Books { budgets }, new_books = Books { budgets, round_to: round_to else 1 }
   var input = "", old_input = "", new_input = ""
   for whole in pages {
     input.add(json.encode(whole) + "\n")
@@ -924,18 +932,23 @@ fn expect_budgets_match_the_model(budgets: Map<Text, Int>, pages: [Auction]) {
   (old_revenue, new_revenue) = (old_books.spent.values().sum(), new_books.spent.values().sum())
   file = budgets.map((name, budget) => budget_line(name, budget)).join("")
   with_tool(() => {
-    cleared = run_budgeted("clear", file, input).stdout
+    cleared = run_budgeted("clear{option}", file, input).stdout
     expect advertiser_rows(cleared) == statement and cleared.ends_with(": revenue {new_revenue}\n")
     expect lines_with(cleared, " pays ").map(line => "{line.cut_text(" offered").0}")
-      == lines_with(run_command("clear", input: new_input).stdout, " pays ")
+      == lines_with(run_command("clear{option}", input: new_input).stdout, " pays ")
         .map(line => "{line.cut_text(" offered").0}")
 
-    compared = run_budgeted("compare", file, input)
+    compared = run_budgeted("compare{option}", file, input)
     expect compared.exit_code == 0 and advertiser_rows(compared.stdout) == spending
     expect compared.stdout.contains("old revenue {old_revenue}, new revenue {new_revenue},")
-    expect lines_with(compared.stdout, " -> ").filter(line => not line.contains(": budgets "))
+    expect lines_with(compared.stdout, " -> ")
+        .filter(line => not line.contains(": budgets ") and not line.contains(": billing "))
       == lines_with(run_command("compare", input: old_input).stdout, " -> ")
+    expect lines_with(compared.stdout, ": billing ")
+      == lines_with(run_command("compare{option}", input: new_input).stdout, ": billing ")
 
+    // probe doesn't round, so its new account wouldn't be the model's.
+    if round_to is not none { return }
     probed = run_budgeted("probe", file, input)
     expect probed.exit_code == 0
     expect lines_with(probed.stdout, "old price")
@@ -955,6 +968,21 @@ test "every command matches the model of budgets on small auctions" (
   expect_budgets_match_the_model(
     Map.of_pairs(budgets.map((bidder, budget) => ("{bidder.name}", Int(budget)))),
     auctions.map(small => small_page(small.floors, small.offers)),
+    none,
+  )
+}
+
+type SmallMultiple = Int where 1 <= it <= 70
+
+test "clear and compare match the model of round amounts on small auctions" (
+  budgets: Map<Bidder, Small>,
+  auctions: SmallRun,
+  round_to: SmallMultiple,
+) with scenarios {
+  expect_budgets_match_the_model(
+    Map.of_pairs(budgets.map((bidder, budget) => ("{bidder.name}", Int(budget)))),
+    auctions.map(small => small_page(small.floors, small.offers)),
+    round_to,
   )
 }
 
@@ -967,5 +995,6 @@ test "every command matches the model of budgets on made-up auctions" with scena
     ("echo", 1500),
   ])
   seed = each(1..=3)
-  expect_budgets_match_the_model(budgets, List.filled_by(80, at => made_up.auction(seed, at)))
+  pages = List.filled_by(80, at => made_up.auction(seed, at))
+  expect_budgets_match_the_model(budgets, pages, each(none, 10, 75))
 }

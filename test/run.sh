@@ -28,27 +28,45 @@ awk 'BEGIN {
   for (i = 1; i <= n; i++) printf "{\"advertiser\":\"%s\",\"budget\":%d}\n", names[i], i * 50000
   for (i = 1; i <= 100000; i++) printf "{\"advertiser\":\"idle%d\",\"budget\":1000000000000}\n", i
 }' > budgets
-"$PROGRAM" clear --budgets budgets many > cleared
-"$PROGRAM" compare --budgets budgets --totals many > compared
 head -n 5000 many | "$PROGRAM" probe --budgets budgets --totals > probed
-expect_line compared '^budgets +[1-9]'
 expect_line probed '^new +[1-9][0-9]* +0 +0 +0$'
 
 # Nobody overspends, and the books agree with clear's lines, with each other and with the causes.
-awk '$1 == "advertiser" { rows = 1; next } rows && $2 != "auctions:"' cleared > statement
-awk '$1 == "advertiser" { rows = 1; next } rows && $2 != "auctions:"' compared > spending
-test "$(wc -l < statement)" -eq 100008
+check_books() {
+  "$PROGRAM" clear --budgets budgets "$@" many > cleared
+  "$PROGRAM" compare --budgets budgets --totals "$@" many > compared
+  expect_line compared '^budgets +[1-9]'
+  awk '$1 == "advertiser" { rows = 1; next } rows && $2 != "auctions:"' cleared > statement
+  awk '$1 == "advertiser" { rows = 1; next } rows && $2 != "auctions:"' compared > spending
+  test "$(wc -l < statement)" -eq 100008
+  test -z "$(awk '$2 != "-" && ($3 > $2 || $4 > $2)' spending)"
+  awk '$4 > 0 { print $1, $4 }' statement > charged
+  awk '$4 > 0 { print $1, $4 }' spending | cmp - charged
+  awk '$5 == "pays" { paid[$4] += $6 } END { for (name in paid) print name, paid[name] }' cleared |
+    sort | cmp - charged
+  spent=$(awk '{ old += $3; new += $4 } END { printf "%d, new revenue %d", old, new }' spending)
+  net=$(awk '$1 == "advertiser" { exit } NR > 1 { sum += $5 } END { printf "%+d", sum }' compared)
+  test "$(tail -n 1 compared)" = "20,000 auctions: old revenue $spent, change $net"
+  test "$(tail -n 1 cleared)" = "20,000 auctions: revenue ${spent##* }"
+}
+
+check_books
 grep -v '^idle' statement > active
 expect_line active '^dune +200000 +[0-9]+ +200000 +0$'
-test -z "$(awk '$2 != "-" && ($3 > $2 || $4 > $2)' spending)"
-awk '$4 > 0 { print $1, $4 }' statement > charged
-awk '$4 > 0 { print $1, $4 }' spending | cmp - charged
-awk '$5 == "pays" { paid[$4] += $6 } END { for (name in paid) print name, paid[name] }' cleared |
-  sort | cmp - charged
-spent=$(awk '{ old += $3; new += $4 } END { printf "%d, new revenue %d", old, new }' spending)
-net=$(awk '$1 == "advertiser" { exit } NR > 1 { sum += $5 } END { printf "%+d", sum }' compared)
-test "$(tail -n 1 compared)" = "20,000 auctions: old revenue $spent, change $net"
-test "$(tail -n 1 cleared)" = "20,000 auctions: revenue ${spent##* }"
+check_books --round-to 75
+
+# Each rounded price is the next multiple of 10 or else the bid, and has the same winner.
+"$PROGRAM" clear many | grep ' pays ' > unrounded
+"$PROGRAM" clear --round-to 10 many | grep ' pays ' > rounded
+test -z "$(paste unrounded rounded | awk '{
+  up = int(($6 + 9) / 10) * 10; offered = $10 + 0
+  if ($1 != $13 || $3 != $15 || $8 != $20 || $18 != (up < offered ? up : offered)) print
+}')"
+revenue=$(awk '{ sum += $6 } END { printf "%d", sum }' rounded)
+"$PROGRAM" compare --round-to 10 --totals many > compared
+expect_line compared '^billing +[1-9][0-9]* +[1-9][0-9]* +0 '
+net=$(awk 'NF == 5 && NR > 1 { sum += $5 } END { printf "%+d", sum }' compared)
+test "$(sed -n 's/.*new revenue //p' compared)" = "$revenue, change $net"
 
 # 50,000 advertisers tie at the largest amount and quality, and their bids arrive last first.
 awk -v n=50000 'BEGIN {
@@ -63,6 +81,7 @@ awk -v n=50000 'BEGIN {
 }' > big
 "$PROGRAM" clear big > cleared
 expect_line cleared '^big, position 3: a3 pays 1000000000000 '
+"$PROGRAM" clear --round-to 999999999999 big | cmp - cleared
 "$PROGRAM" compare --totals big > compared
 expect_line compared '^ties +3 +0 +0 +0$'
 "$PROGRAM" probe --totals big > probed
