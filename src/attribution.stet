@@ -137,6 +137,13 @@ pub fn compare(
   unrounded = clearing.sales_of(new_awards)
   proof causes_stay_apart(changes, differences(:budgets, cleared, unrounded))
   changes += differences(:budgets, cleared, unrounded)
+  prove are_attributed(changes, Rule.all.size, positions, entries)
+  prove lists(changes, :budgets, cleared, unrounded)
+  prove if entries.all_distinct(entry => entry.bid) {
+    lists(changes, :unexplained, old_sales, start)
+  }
+
+  prove every change in changes { change.cause != :billing }
   new_sales = clearing.sales_of(billing.round_up(new_awards, round_to))
   proof causes_stay_apart(changes, differences(:billing, unrounded, new_sales))
   changes += differences(:billing, unrounded, new_sales)

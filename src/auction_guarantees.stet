@@ -6,6 +6,7 @@
 import ./accounts { Account, can_pay }
 import ./admission { Entry, are_entries, stands_for }
 import ./auction { Auction, Bid, Money, Sale, has_no_repeats }
+import ./billing { Multiple }
 import ./clearing { Award, clear }
 import ./guarantees { has_unique_ids }
 
@@ -35,6 +36,27 @@ pub proof fn winner_pays_within_its_bid(
       and won.price <= bid.amount
       and floor_of(bid, auction, at) is some(floor)
       and floor <= won.price
+  }
+}
+
+// So does a winner whose price has been rounded up.
+pub proof fn winner_is_billed_within_its_bid(
+  auction: Auction,
+  admitted: [Int],
+  entries: [Entry],
+  round_to: Multiple?,
+  at: Size,
+  billed: Award,
+) {
+  require has_no_repeats(auction), are_entries(entries, auction, admitted)
+  require at < auction.positions.size
+  require billing.round_up(clear(auction.positions, entries), round_to)[at] == billed
+  claim any bid in auction.bids {
+    bid.id == billed.winner.bid
+      and admitted.has(bid.id)
+      and billed.price <= bid.amount
+      and floor_of(bid, auction, at) is some(floor)
+      and floor <= billed.price
   }
 }
 
@@ -113,6 +135,22 @@ pub proof fn new_prices_are_within_budgets(
 ) {
   require has_no_repeats(auction), are_entries(entries, account.cut(auction), admitted)
   claim can_pay(account, auction, clearing.sales(auction.positions, entries))
+}
+
+// The same goes for the prices as they're billed, whatever they're rounded up to.
+pub proof fn rounded_prices_are_within_budgets(
+  account: Account,
+  auction: Auction,
+  admitted: [Int],
+  entries: [Entry],
+  round_to: Multiple?,
+) {
+  require has_no_repeats(auction), are_entries(entries, account.cut(auction), admitted)
+  claim can_pay(
+    account,
+    auction,
+    clearing.sales_of(billing.round_up(clear(auction.positions, entries), round_to)),
+  )
 }
 
 // Whether these are the new rules' sales for the auction, when screening admits the given ids.
