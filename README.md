@@ -1,6 +1,6 @@
 # Ad auction clearing prices
 
-An advertising exchange fills several positions on a page from competing bids. This command keeps the bid screening of the exchange's old Go module, which is in exchange/, and replaces its ranking and pricing. Each winner pays the least that would hold its position. The command compares the old prices with the new, probes both, and says which rule causes each change in revenue. It can hold advertisers to budgets, and show what each spends.
+An advertising exchange fills several positions on a page from competing bids. This command keeps the bid screening of the exchange's old Go module, which is in exchange/, and replaces its ranking and pricing. Each winner pays the least that would hold its position. The command compares the old prices with the new, probes both, and says which rule causes each change in revenue. It can hold advertisers to budgets, show what each spends, and round prices up for billing.
 
 ## Running it
 `stet build` needs Go and a C compiler. It writes tmp/main, and the folder tmp/main.foreign that has to stay beside it.
@@ -77,6 +77,21 @@ Auctions run in input order, and each price comes off its winner's budget. A bid
 
 In `compare` and `probe`, the old module and the new rules start with the same budgets, and each keeps its own account. `compare` switches the five rules on the bids as the old account cuts them. One more step switches to the new account, under the cause `budgets`, and a second table gives each advertiser's old and new spending. `probe` tests each side's sales on the auction as its own account cuts it. The amounts that it tries aren't cut, and spend nothing.
 
+## Round amounts
+`clear` and `compare` take `--round-to N`, a whole number from 1 to 10^12. Each new price is worked out as above and then rounded up to a multiple of N. That's what the winner pays, what the statement counts and what comes off its budget. Bids, floors and the old module's prices aren't rounded, and `probe` doesn't take the option.
+
+**A price never goes above the winning bid, as cut, so some prices aren't round.** Where the next multiple is higher, the winner pays its bid. With `--round-to 10`, that leaves about 1 in 75 of the made-up auctions' prices uneven. It happens in `games` here:
+
+    $ tmp/main clear --round-to 10 examples/auctions.jsonl
+    news, position 1: ann pays 30 (bid 1 offered 90, floor 10)
+    news, position 2: bo pays 10 (bid 3 offered 45, floor 10)
+    news, bid 4: refused, unknown_advertiser
+    sport, position 1: bo pays 40 (bid 2 offered 90, floor 40)
+    games, position 1: ann pays 25 (bid 2 offered 25, floor 10)
+    games, position 2: empty
+
+In `compare`, rounding up is the last step, under the cause `billing`. The new account is charged the rounded prices, so what they do to later auctions falls under `budgets`.
+
 ## What's proved
 Nothing is proved of Go code. A rule marked † compares two runs, and supposes that screening gives a bid the same verdict in both, whatever its amount and the other bids. That's only tested.
 
@@ -89,9 +104,9 @@ Of budgets:
 - Cutting an auction drops the bids of those with 0 left, lowers each bid above what's left to that amount, and changes nothing else. Cutting the admitted bids gives the admitted bids of that cut auction, in the same order, so the rules below hold of the bids as cut.
 - A bid is refused as `no_budget` exactly if screening admitted it and its advertiser has 0 left. All refusals are in order of arrival.
 - Each sale is charged to the advertiser whose bid won it and to no other, and charging changes no budget. In each account, advertisers' spending adds up to the revenue, which is the sum of the prices charged.
-- No account ever has an advertiser over its budget. For the new prices, the cut is proved to be enough for that. For the old ones, it's checked on every sale.
+- No account ever has an advertiser over its budget. For the new prices, rounded or not, the cut is proved to be enough for that. For the old ones, it's checked on every sale.
 
-Of the new ranking and pricing, for any such auction:
+Of the new ranking and pricing, for any such auction, before any rounding up:
 - No winner pays more than its bid or less than its floor, and no advertiser wins twice.
 - Each position goes to the first bid by the rules above, and is empty only if no bid may have it.
 - The price is the least that holds. If the winning bid is changed to any amount, and its advertiser's other bids are withdrawn, it wins that position or a better one exactly when the amount is at least the price. †
@@ -99,11 +114,16 @@ Of the new ranking and pricing, for any such auction:
 - Reordering the bids changes no winner and no price. †
 - Nor does adding, changing or removing bids that screening refuses. †
 
+Of rounding up to a multiple of N, within an auction:
+- It changes no winner, lowers no price, and raises none by N or more. Without an N, it changes nothing.
+- Each price becomes the first multiple at or above it, or the winning bid if that's less. So no winner pays more than its bid or less than its floor.
+
 Of `compare`, which replays each auction as it switches the rules:
 - With every rule new, the replay gives the new rules' sales for the same bids. So a change is `unexplained` exactly where the Go module's sale differs from the replay with every rule old.
 - A rule's changes are the positions whose sale differs before and after it's switched, each listed once. That each switch does what the table of causes says is only tested.
-- The changes under `budgets` are the positions whose new sale differs between the old account's bids and the new account's, each listed once.
-- Each change is counted under its own cause, as a gain or a loss. The totals by cause, with `budgets` and `unexplained`, add up to the new revenue less the old.
+- The changes under `budgets` are the positions whose unrounded new sale differs between the old account's bids and the new account's, each listed once.
+- The new sales are the new account's, rounded up. The changes under `billing` are the positions where that alters the sale, each listed once.
+- Each change is counted under its own cause, as a gain or a loss. The totals by cause, with `budgets`, `billing` and `unexplained`, add up to the new revenue less the old.
 
 Of `probe`:
 - Each sale, old or new, gets one probe, which tries the winning bid at the price and at one unit either side, unless that's out of range. The old module reruns the old sales, and the new rules the new.
@@ -111,13 +131,13 @@ Of `probe`:
 - Every new price is found to be `exact`. †
 - A price is called `exact` just if it holds, the bid below it doesn't, and the bid above it doesn't lose.
 
-The proofs stop at these values: they don't cover decoding or printing. They're about runs that finish, and only the new ranking and pricing are proved never to panic. src/auction_guarantees.stet has the rules about whole auctions, and `stet prove --list-claims` lists the rest too.
+The proofs stop at these values: they don't cover decoding or printing. They're about runs that finish, and only the new ranking, pricing and rounding up are proved never to panic. src/auction_guarantees.stet has the rules about whole auctions, and `stet prove --list-claims` lists the rest too.
 
 ## What's only tested
 - The Go module and the code that converts for it: screening's reasons and their order, that a verdict ignores amounts and other bids, and the old prices.
 - That the replay with every rule old matches the Go module, and that each later step matches a slow model of the table of causes.
-- Decoding JSON and its ranges, making up auctions, and which way the probes find old prices to be off.
-- That each command cuts by the right account and charges it the right sales, so that `compare`'s new spending is what `clear` charges and its table adds up to its revenue line. All three commands are tested against a slow model of budgets.
+- Decoding JSON and the options, and their ranges, making up auctions, and which way the probes find old prices to be off.
+- That each command cuts by the right account and charges it the right sales, rounded by the N that was given, so that `compare`'s new spending is what `clear` charges and its table adds up to its revenue line. All three commands are tested against a slow model of budgets, which also rounds for `clear` and `compare`.
 - That each command passes these parts the right values, the order and the text of what it prints, the probes' totals and the exit codes.
 
 The new prices are also tested against a slow model that tries every amount.
