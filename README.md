@@ -93,24 +93,25 @@ In `compare` and `probe`, the old module and the new rules start with the same b
 In `compare`, rounding up is the last step, under the cause `billing`. The new account is charged the rounded prices, so what they do to later auctions falls under `budgets`.
 
 ## What's proved
-Nothing is proved of Go code. A rule marked † compares two runs, and supposes that screening gives a bid the same verdict in both, whatever its amount and the other bids. That's only tested.
+These rules are proved of the program's parts. That each command reads its input, hands the parts the right values and prints their answers is only tested, and so is all of the Go code. A rule marked † supposes that screening gives a bid the same verdict whatever its amount and the other bids, which is only tested too.
 
 From a line of input to ranking:
-- A line that decodes is accepted unchanged if it repeats no name in the auction's `advertisers`, no deal's id and no bid's id, and is refused otherwise. Every auction that a command sends to the new ranking, a probe's rerun included, has no such repeats.
-- Screening is given the auction unchanged. Before any cut for budgets, the bids that go to ranking are those that it admits and no others, in their order of arrival, each with its own amount and quality, its advertiser's place and its deal's terms. Every other bid is listed as refused, with screening's reason.
+- Once its JSON is decoded, an auction is refused if it repeats a name in `advertisers`, a deal's id or a bid's id. Otherwise it's accepted unchanged. No auction with such a repeat reaches the new ranking, even in a probe.
+- Screening is given the auction unchanged. Just the bids that it admits go on, in their order of arrival. Each keeps its amount, its quality, its advertiser's place in the declared order and its deal's terms. Every other bid is listed as refused, with screening's reason.
 
 Of budgets:
-- A line that decodes gives its advertiser that budget and changes no other, and is refused if the advertiser already has one.
-- Cutting an auction drops the bids of those with 0 left, lowers each bid above what's left to that amount, and changes nothing else. Cutting the admitted bids gives the admitted bids of that cut auction, in the same order, so the rules below hold of the bids as cut.
+- Once its JSON is decoded, a line sets its advertiser's budget and no other. It's refused if the advertiser already has one.
+- Cutting an auction drops the bids of those with 0 left, lowers each bid above what's left to that amount, and changes nothing else.
+- The same bids go to ranking, in the same order, whether the cut comes before screening or after it. †
 - A bid is refused as `no_budget` exactly if screening admitted it and its advertiser has 0 left. All refusals are in order of arrival.
 - Each sale is charged to the advertiser whose bid won it and to no other, and charging changes no budget. In each account, advertisers' spending adds up to the revenue, which is the sum of the prices charged.
 - No account ever has an advertiser over its budget. For the new prices, rounded or not, the cut is proved to be enough for that. For the old ones, it's checked on every sale.
 
-Of the new ranking and pricing, for any such auction, before any rounding up:
+Of the new ranking and pricing, within one auction, with its bids as cut and before any rounding up:
 - No winner pays more than its bid or less than its floor, and no advertiser wins twice.
-- Each position goes to the first bid by the rules above, and is empty only if no bid may have it.
+- Each position goes to the best bid that may have it, by deal priority, then amount times quality, then the declared order. It's empty only if there's no such bid.
 - The price is the least that holds. If the winning bid is changed to any amount, and its advertiser's other bids are withdrawn, it wins that position or a better one exactly when the amount is at least the price. †
-- Withdrawing any of an advertiser's losing bids changes no winner, and doesn't change that advertiser's price. †
+- Withdrawing any of an advertiser's losing bids changes no winner, and doesn't change that advertiser's price. † With budgets, it can change both in later auctions, since it changes what rivals have left.
 - Reordering the bids changes no winner and no price. †
 - Nor does adding, changing or removing bids that screening refuses. †
 
@@ -121,7 +122,7 @@ Of rounding up to a multiple of N, within an auction:
 Of `compare`, which replays each auction as it switches the rules:
 - With every rule new, the replay gives the new rules' sales for the same bids. So a change is `unexplained` exactly where the Go module's sale differs from the replay with every rule old.
 - A rule's changes are the positions whose sale differs before and after it's switched, each listed once. That each switch does what the table of causes says is only tested.
-- The changes under `budgets` are the positions whose unrounded new sale differs between the old account's bids and the new account's, each listed once.
+- The changes under `budgets` are the positions that the new rules sell differently when the new account cuts the bids instead of the old, before any rounding up. Each is listed once.
 - The new sales are the new account's, rounded up. The changes under `billing` are the positions where that alters the sale, each listed once.
 - Each change is counted under its own cause, as a gain or a loss. The totals by cause, with `budgets`, `billing` and `unexplained`, add up to the new revenue less the old.
 
@@ -131,7 +132,7 @@ Of `probe`:
 - Every new price is found to be `exact`. †
 - A price is called `exact` just if it holds, the bid below it doesn't, and the bid above it doesn't lose.
 
-The proofs stop at these values: they don't cover decoding or printing. They're about runs that finish, and only the new ranking, pricing and rounding up are proved never to panic. src/auction_guarantees.stet has the rules about whole auctions, and `stet prove --list-claims` lists the rest too.
+The proofs are about runs that finish. Only the new ranking, pricing and rounding up are proved never to panic. src/auction_guarantees.stet has the rules about whole auctions, and `stet prove --list-claims` lists the rest too.
 
 ## What's only tested
 - The Go module and the code that converts for it: screening's reasons and their order, that a verdict ignores amounts and other bids, and the old prices.
