@@ -850,6 +850,44 @@ test "--round-to takes a whole number from 1 to 10^12, and probe doesn't take it
   })
 }
 
+test "an option that takes a value is refused if it's given twice" with scenarios {
+  (arguments, option) = each(
+    ("clear --totals --budgets a.jsonl --budgets b.jsonl", "--budgets"),
+    ("compare --budgets=b.jsonl --totals --budgets b.jsonl", "--budgets"),
+    ("probe --budgets missing.jsonl --budgets b.jsonl", "--budgets"),
+    ("clear --round-to 10 --round-to 1", "--round-to"),
+    ("clear --round-to 0 --round-to 10", "--round-to"),
+    ("compare --round-to=10 examples --round-to=10", "--round-to"),
+    ("generate --count 1 --seed 1 --seed 2", "--seed"),
+    ("generate --count 1 --count=1", "--count"),
+  )
+  with_tool(() => {
+    write_file("a.jsonl", budget_line("ann", 0))
+    write_file("b.jsonl", budget_line("bo", 100))
+    expect run_command(arguments, input: examples)
+      == CommandResult { exit_code: 2, stderr: "clearing: {option} was given twice (see --help)\n" }
+  })
+}
+
+test "repeating --totals is harmless" with scenarios {
+  statement = """
+    advertiser  budget  wins  spent  left
+    ann              0     0      0     0
+    bo             100     3     60    40
+    3 auctions: revenue 60
+
+    """
+  with_tool(() => {
+    write_file("both.jsonl", budget_line("ann", 0) + budget_line("bo", 100))
+    expect run_command("clear --totals --budgets both.jsonl --totals", input: examples)
+      == CommandResult { stdout: statement }
+    for command in ["compare", "probe"] {
+      expect run_command("{command} --totals --totals examples")
+        == run_command("{command} --totals examples")
+    }
+  })
+}
+
 // A slow model of budgets and round amounts, written from the rules in NOTES.md. It rewrites each
 // auction with its bids cut, rounds a price up a unit at a time, and keeps the books in plain maps.
 // Commands with no budgets then give the right answers.
