@@ -17,6 +17,7 @@ With budgets, rules 1 to 6 hold within each auction, of the bids as cut.
 9. No advertiser ever spends more than its budget, under the old prices or the new.
 10. Advertisers' spending adds up to the revenue, and with the same options `compare`'s new spending is what `clear` charges.
 11. Within an auction, rounding up to a multiple of N changes no winner, lowers no price, and raises none by N or more.
+12. No value on the command line is silently overridden by another.
 
 ## Other rules
 - An advertiser wins at most one position on a page. Its other bids then all lose.

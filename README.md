@@ -28,6 +28,8 @@ The second one prints:
 
 A probe calls a price `exact` if it's the least that holds the position, `too_high` if one unit less holds it too, `too_low` if the price itself doesn't, and `erratic` if a lower bid holds where a higher one doesn't. Each price takes three more runs of its auction, so `probe` is the slow command: about 16 seconds for 100,000 made-up auctions, and 30 for one auction with 500 positions and 2,000 bids. The others take time in proportion to an auction's positions times its bids: with 20,000 of each, `clear` takes about 6 seconds and `compare` 30.
 
+An option that takes a value may be given only once, even with the same value, so all the budgets have to be in one file. A repeat is refused before any output, with a message that names the option. Repeating `--totals` is harmless.
+
 The exit code is 1 if a change is unexplained, a new price isn't exact, screening admits a bid whose advertiser or deal isn't listed, or the old module makes a sale that no budget covers. It's 2 for bad input, budgets or options or a missing tmp/main.foreign, and 3 if a command's output was lost. It's 101 after a crash, or if the text of `--help` was lost.
 
 ## Input
@@ -137,7 +139,7 @@ The proofs are about runs that finish. Only the new ranking, pricing and roundin
 ## What's only tested
 - The Go module and the code that converts for it: screening's reasons and their order, that a verdict ignores amounts and other bids, and the old prices.
 - That the replay with every rule old matches the Go module, and that each later step matches a slow model of the table of causes.
-- Decoding JSON and the options, and their ranges, making up auctions, and which way the probes find old prices to be off.
+- Decoding JSON and the options, their ranges, refusing a repeated option, making up auctions, and which way the probes find old prices to be off.
 - That each command cuts by the right account and charges it the right sales, rounded by the N that was given, so that `compare`'s new spending is what `clear` charges and its table adds up to its revenue line. All three commands are tested against a slow model of budgets, which also rounds for `clear` and `compare`.
 - That each command passes these parts the right values, the order and the text of what it prints, the probes' totals and the exit codes.
 

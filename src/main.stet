@@ -59,7 +59,7 @@ claim before admission.screen(page) { auction.has_no_repeats(page) }
 claim before clearing.clear(_, entries) { entries.all_distinct(entry => entry.bid) }
 
 fn main() -> u8 {
-  command = cli.read<Command>("clearing") catch e { return cli.report(e) }
+  command = cli.read<Command>("clearing", reject_repeats: true) catch e { return cli.report(e) }
   run(command) catch failure {
     return io.report(failure.exit.code, "clearing: {failure.message}")
   }
