@@ -888,6 +888,35 @@ test "repeating --totals is harmless" with scenarios {
   })
 }
 
+const rerun_advice =
+  "(budgets start afresh on each run, so discard this output and rerun the whole input)"
+
+test "a bad line after a budget was charged says to rerun the whole input" with scenarios {
+  auctions = examples.utf8_lossy()
+  misspelled = auctions.replace(`"sport","positions":[{"floor"`, `"sport","positions":[{"flor"`)
+  repeated =
+    auctions.replace(`2,"advertiser":"ann","amount":25`, `1,"advertiser":"ann","amount":25`)
+  sales = """
+    news, position 1: ann pays 23 (bid 1 offered 90, cut to 30, floor 10)
+    news, position 2: bo pays 10 (bid 3 offered 45, floor 10)
+    news, bid 4: refused, unknown_advertiser
+
+    """
+  with_tool(() => {
+    expect run_budgeted("clear", budget_line("ann", 30), misspelled) == CommandResult {
+      exit_code: 2,
+      stdout: sales,
+      stderr: `clearing: line 2: "positions[0]": flor isn't allowed here. Did you mean floor?`
+        + " {rerun_advice}\n",
+    }
+
+    expect run_budgeted("compare --totals", budget_line("ann", 30), repeated) == CommandResult {
+      exit_code: 2,
+      stderr: "clearing: line 3: two bids have the id 1 {rerun_advice}\n",
+    }
+  })
+}
+
 // A slow model of budgets and round amounts, written from the rules in NOTES.md. It rewrites each
 // auction with its bids cut, rounds a price up a unit at a time, and keeps the books in plain maps.
 // Commands with no budgets then give the right answers.
