@@ -917,6 +917,87 @@ test "a bad line after a budget was charged says to rerun the whole input" with 
   })
 }
 
+type Reviewer = clear | compare | probe
+type GoodLine = blank | auction
+type GoodLines = List<GoodLine> where it.size <= 4
+
+table BadLine  | text: Str {
+  not_json     | "nonsense"
+  cut_short    | `{"id":"b","positions":[`
+  incomplete   | `{"id":"b"}`
+  misspelled   | `{"id":"b","positions":[{"flor":1}],"advertisers":[],"bids":[]}`
+  out_of_range | `{"id":"b","positions":[{"floor":-1}],"advertisers":[],"bids":[]}`
+  repeat       | `{"id":"b","positions":[],"advertisers":["x","x"],"bids":[]}`
+}
+
+test "any bad line gives the advice to rerun exactly if an auction was done with budgets" (
+  reviewer: Reviewer,
+  is_totals_only: Bool,
+  before: GoodLines,
+  bad: BadLine,
+) with scenarios {
+  command = "{reviewer.name}{if is_totals_only { " --totals" } else { "" }}"
+  sale = one_position("a", 10, [bid(1, "ann", 100), bid(2, "bo", 60)])
+  good = before.map(line => if line is :auction { sale } else { " \n" }).join("")
+  input = "{good}{bad.text}\n{sale}"
+  with_tool(() => {
+    unbudgeted = run_command(command, input: input)
+    expect unbudgeted.stderr.starts_with("clearing: line {before.size + 1}: ")
+    expect not unbudgeted.stderr.contains("budgets")
+
+    // The good lines print what they would alone, and only the totals are missing.
+    whole = run_budgeted(command, budget_line("ann", 70), good).stdout
+    totals = run_budgeted("{command} --totals", budget_line("ann", 70), good).stdout
+    advice = if before.has(:auction) { " {rerun_advice}" } else { "" }
+    expect run_budgeted(command, budget_line("ann", 70), input) == CommandResult {
+      exit_code: 2,
+      stdout: whole.trim_suffix(totals),
+      stderr: "{unbudgeted.stderr.trim_end()}{advice}\n",
+    }
+  })
+}
+
+test "any failed read gives the advice to rerun exactly if an auction was done with budgets"
+    with scenarios {
+  command = each("clear", "compare", "probe")
+  has_budgets = each(true, false)
+  option = if has_budgets { " --budgets budgets.jsonl" } else { "" }
+  with_tool(() => {
+    // Each command prints something for the first auction, and the padding takes several reads.
+    write_file("padded", concat([examples, " ".repeat(20_000), "\n", examples]))
+    write_file("budgets.jsonl", budget_line("ann", 30))
+    var has_failed_first = false, has_failed_later = false
+    for call in 0..30 {
+      scenarios.main_host().edit_disk(disk => { disk.failing_calls = [call] })
+      outcome = run_command("{command} padded{option}")
+      if outcome.exit_code == 0 { continue }
+      has_begun = not outcome.stdout.is_empty()
+      expect outcome.exit_code == 2
+      expect outcome.stderr.ends_with(" {rerun_advice}\n") == (has_budgets and has_begun)
+      if has_begun { has_failed_later = true } else { has_failed_first = true }
+    }
+
+    expect has_failed_first and has_failed_later
+  })
+}
+
+test "a failed check doesn't give the advice to rerun, even after an auction" with scenarios {
+  command = each("compare", "probe")
+  OldModule.run.answer_next([none])
+  OldModule.run.answer_next([sold(1, 71)])
+  with_tool(() => {
+    expect run_budgeted(
+      "{command} --totals",
+      budget_line("ann", 70),
+      "{no_bids}\n{three_auctions()}",
+    )
+      == CommandResult {
+        exit_code: 1,
+        stderr: "clearing: line 2: bid 1 was sold at 71, which no budget covers\n",
+      }
+  })
+}
+
 // A slow model of budgets and round amounts, written from the rules in NOTES.md. It rewrites each
 // auction with its bids cut, rounds a price up a unit at a time, and keeps the books in plain maps.
 // Commands with no budgets then give the right answers.

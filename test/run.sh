@@ -91,3 +91,9 @@ code=0
 "$PROGRAM" compare big > /dev/full 2> error || code=$?
 test "$code" = 3
 expect_line error 'the output is incomplete'
+
+# A full pipe holds the run partway through its file, which is then emptied.
+cp many shrinking
+"$PROGRAM" clear --budgets budgets shrinking 2> error | { read -r _; : > shrinking; cat > cleared; }
+expect_line error '^clearing: "shrinking": .* \(budgets start afresh on each run, .* whole input\)$'
+test -z "$(grep 'auctions: revenue' cleared)"
