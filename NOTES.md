@@ -41,6 +41,7 @@ With budgets, rules 1 to 6 hold within each auction, of the bids as cut.
 - A bid above what its advertiser has left at the auction's start is cut to that amount, which is then the bid for every rule.
 - An advertiser with 0 left takes no part, even at a floor of 0. Its bids are refused as `no_budget`, unless screening has a reason of its own. One with something left, but too little for any floor, simply loses.
 - The budgets file is read whole before any auction. If it's unreadable, or has an invalid line, an unknown or repeated field or a repeated advertiser, the run exits with 2 and prints nothing. The message names the file and the line, which for a repeated advertiser is the later one.
+- When bad or unreadable input stops a run with budgets after at least one auction was done, the message ends with a space and `(budgets start afresh on each run, so discard this output and rerun the whole input)`. That's so even with `--totals` or an empty budgets file. A blank line isn't an auction, and no other message has the advice.
 - In `compare` and `probe`, the old module and the new rules each keep their own account, charged at their own prices. `compare` switches the five rules on the bids as the old account cuts them, and then switches to the new account, under the cause `budgets`.
 - The amounts that a probe tries aren't cut, and spend nothing.
 - A table of advertisers has everyone who has a budget or won a position, even at a price of 0. It's sorted by the code points of the names as they were given, and a width counts code points, however wide a terminal draws them.

@@ -64,6 +64,8 @@ Positions are sold from the best down. Each goes to the first bid that meets the
 
 Auctions run in input order, and each price comes off its winner's budget. A bid above what its advertiser has left at the auction's start is cut to that amount, which is then the bid for every rule. An advertiser with 0 left takes no part.
 
+**If a run with budgets ends early, for any reason, discard its output and rerun the whole input.** Budgets start afresh on each run, so going on from where it stopped would let an advertiser spend its budget again. The message says so when bad or unreadable input stops the run, but the same goes for a crash, a signal, lost output or a failed check that stops it.
+
 `clear` shows each winning bid that was cut, refuses bids as `no_budget`, and ends with a statement. `clear --totals` prints the statement alone, with or without budgets. The last command above prints:
 
     news, position 1: ann pays 23 (bid 1 offered 90, cut to 40, floor 10)
@@ -141,7 +143,7 @@ The proofs are about runs that finish. Only the new ranking, pricing and roundin
 - That the replay with every rule old matches the Go module, and that each later step matches a slow model of the table of causes.
 - Decoding JSON and the options, their ranges, refusing a repeated option, making up auctions, and which way the probes find old prices to be off.
 - That each command cuts by the right account and charges it the right sales, rounded by the N that was given, so that `compare`'s new spending is what `clear` charges and its table adds up to its revenue line. All three commands are tested against a slow model of budgets, which also rounds for `clear` and `compare`.
-- That each command passes these parts the right values, the order and the text of what it prints, the probes' totals and the exit codes.
+- That each command passes these parts the right values, the order and the text of what it prints, the probes' totals, the exit codes and the advice to rerun.
 
 The new prices are also tested against a slow model that tries every amount.
 

@@ -86,7 +86,7 @@ fn clear(review: Review, round_to: Multiple?) {
   has_budgets = review.budgets is not none
   has_statement = has_budgets or review.totals
   var account = opening_account(review.budgets)
-  each_auction(review.file, page => {
+  each_auction(review, page => {
     var screened = admission.screen(page)
     if has_budgets {
       screened.entries = account.cut_entries(page, screened.entries)
@@ -105,7 +105,7 @@ fn compare(review: Review, round_to: Multiple?) {
   has_budgets = review.budgets is not none
   var old_account = opening_account(review.budgets), new_account = copy old_account
   var totals = attribution.Totals.new()
-  each_auction(review.file, page => {
+  each_auction(review, page => {
     entries = admission.screen(page).entries
     comparison = attribution.compare(
       page.positions,
@@ -138,7 +138,7 @@ fn probe(review: Review) {
   has_budgets = review.budgets is not none
   var by_engine = List.filled(Engine.all.size, opening_account(review.budgets))
   var totals = probing.Totals.new()
-  each_auction(review.file, page => {
+  each_auction(review, page => {
     var text = ""
     for engine in Engine.all {
       edit account = by_engine[Int(engine)]
@@ -186,16 +186,15 @@ fn opening_account(budgets: cli.File?) -> Account {
   account
 }
 
-fn each_auction(
-  file: cli.FileOrDash?,
-  handle: fn(Auction) fails Failure | WronglyAdmitted | Unpayable,
-) {
-  var number = 0
-  io.reader_or_stdin(file?.path()).each_line(line => {
+fn each_auction(review: Review, handle: fn(Auction) fails Failure | WronglyAdmitted | Unpayable) {
+  var number = 0, has_done_auction = false
+  io.reader_or_stdin(review.file?.path()).each_line(line => {
     number += 1
-    if not line.trim().is_empty() { handle(auction.parse(line)) }
+    if line.trim().is_empty() { return }
+    handle(auction.parse(line))
+    has_done_auction = true
   }) catch e {
-    fail match e {
+    var stop = match e {
       Failure(failure) => failure
       io.Error(error) => Failure { exit: :bad_input, message: "{error}" }
       json.Error(error) => Failure {
@@ -212,6 +211,15 @@ fn each_auction(
         message: "line {number}: bid {unpaid.sale.bid} was sold at {unpaid.sale.price}, which no budget covers",
       }
     }
+
+    // Going on from here in another run would let each advertiser spend its budget again.
+    if stop.exit is :bad_input and review.budgets is not none and has_done_auction {
+      stop.message.add(
+        " (budgets start afresh on each run, so discard this output and rerun the whole input)"
+      )
+    }
+
+    fail stop
   }
 }
 
