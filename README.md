@@ -33,6 +33,8 @@ An option that takes a value may be given only once, even with the same value, s
 The exit code is 1 if a change is unexplained, a new price isn't exact, screening admits a bid whose advertiser or deal isn't listed, or the old module makes a sale that no budget covers. It's 2 for bad input, budgets or options or a missing tmp/main.foreign, and 3 if a command's output was lost. It's 101 after a crash, or if the text of `--help` was lost.
 
 ## Input
+**Bill from a file that's finished.** A file, even one given as `< FILE`, is read up to the size that it had when the run opened it. Auctions that are added later are left out, with no warning. A pipe is read to its end.
+
 Each line is an auction in JSON, as in examples/auctions.jsonl.
 
 | Field | Meaning |

@@ -97,3 +97,11 @@ cp many shrinking
 "$PROGRAM" clear --budgets budgets shrinking 2> error | { read -r _; : > shrinking; cat > cleared; }
 expect_line error '^clearing: "shrinking": .* \(budgets start afresh on each run, .* whole input\)$'
 test -z "$(grep 'auctions: revenue' cleared)"
+
+# Auctions that are added to a file during a run are left out, whether it's named or redirected.
+for file in growing -; do
+  cp many growing
+  "$PROGRAM" clear --budgets budgets "$file" < growing |
+    { read -r _; head -n 3000 many >> growing; tail -n 1 > cleared; }
+  expect_line cleared '^20,000 auctions: '
+done
