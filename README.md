@@ -61,6 +61,8 @@ Positions are sold from the best down. Each goes to the first bid that meets the
 | `rounding` | Scores are rounded to whole units | Scores are exact |
 | `ties` | The first to arrive wins, and the price is always enough to exceed the runner-up's score | The declared order wins, and whoever would win the tie only has to match the score |
 
+**Each row of `compare`'s totals is the change at that step, with the later rules still old.** It isn't what undoing that rule alone would cost. On `generate --count 10000`, the row for `floors` is +16234, yet keeping the old floors, with every other rule new, would lower the revenue by 119360.
+
 ## Budgets
 `clear`, `compare` and `probe` take `--budgets FILE`. Each line is like `{"advertiser":"ann","budget":100}`, with a budget from 0 to 10^12 for the whole run. An advertiser with no line has no limit.
 
