@@ -1,7 +1,7 @@
 # Notes
 
 ## Open questions about the spec
-**What should a winner pay when `--round-to` would take its price above its bid?** The ticket rounds every new price up, but with `--round-to 10`, a price of 41 on a bid of 45 would become 50. That breaks rule 1, and rule 9 too if 45 is all that the advertiser has left. The rules are kept: such a winner pays its bid as cut, here 45, so that price isn't round, and nor may its statement be. With `--round-to 10`, that is about 1 in 75 of the made-up sales. Such a winner could instead pay the unrounded 41. A round price there would take charging above the bid, lowering the price or changing the winner.
+None.
 
 ## Rules that must always hold
 With budgets, rules 1 to 6 hold within each auction, of the bids as cut.
