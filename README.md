@@ -30,7 +30,7 @@ A probe calls a price `exact` if it's the least that holds the position, `too_hi
 
 An option that takes a value may be given only once, even with the same value, so all the budgets have to be in one file. A repeat is refused before any output, with a message that names the option. Repeating `--totals` is harmless.
 
-The exit code is 1 if a change is unexplained, a new price isn't exact, screening admits a bid whose advertiser or deal isn't listed, or the old module makes a sale that no budget covers. It's 2 for bad input, budgets or options or a missing tmp/main.foreign, and 3 if a command's output was lost. It's 101 after a crash, or if the text of `--help` was lost.
+The exit code is 1 if a change is unexplained, a new price isn't exact, screening admits a bid whose advertiser or deal isn't listed, or the old module makes a sale that no budget covers. It's 2 for bad input, budgets or options or a missing tmp/main.foreign, and 3 if a command's output was lost. It's 101 after a crash, or if the text of `--help` was lost. A closed output pipe ends the command quietly, with 141.
 
 ## Input
 **Bill from a file that's finished.** A file, even one given as `< FILE`, is read up to the size that it had when the run opened it. Auctions that are added later are left out, with no warning. A pipe is read to its end.
@@ -66,7 +66,7 @@ Positions are sold from the best down. Each goes to the first bid that meets the
 ## Budgets
 `clear`, `compare` and `probe` take `--budgets FILE`. Each line is like `{"advertiser":"ann","budget":100}`, with a budget from 0 to 10^12 for the whole run. An advertiser with no line has no limit.
 
-Auctions run in input order, and each price comes off its winner's budget. A bid above what its advertiser has left at the auction's start is cut to that amount, which is then the bid for every rule. An advertiser with 0 left takes no part.
+Auctions run in input order, and each price comes off its winner's budget. A bid above what its advertiser has left at the auction's start is cut to that amount, which is then the bid for every rule. An advertiser with 0 left takes no part. A losing bid can set a rival's price, and so what that rival has left. Through that budget it can move a winner or a price in a later auction, even its own advertiser's.
 
 **If a run with budgets ends early, for any reason, discard its output and rerun the whole input.** Budgets start afresh on each run, so going on from where it stopped would let an advertiser spend its budget again. The message says so when bad or unreadable input stops the run, but the same goes for a crash, a signal, lost output or a failed check that stops it.
 
@@ -119,7 +119,7 @@ Of the new ranking and pricing, within one auction, with its bids as cut and bef
 - No winner pays more than its bid or less than its floor, and no advertiser wins twice.
 - Each position goes to the best bid that may have it, by deal priority, then amount times quality, then the declared order. It's empty only if there's no such bid.
 - The price is the least that holds. If the winning bid is changed to any amount, and its advertiser's other bids are withdrawn, it wins that position or a better one exactly when the amount is at least the price. †
-- Withdrawing any of an advertiser's losing bids changes no winner, and doesn't change that advertiser's price. † With budgets, it can change both in later auctions, since it changes what rivals have left.
+- Withdrawing any of an advertiser's losing bids changes no winner, and doesn't change that advertiser's price. †
 - Reordering the bids changes no winner and no price. †
 - Nor does adding, changing or removing bids that screening refuses. †
 

@@ -55,8 +55,8 @@ test "empty auctions, and the smallest and largest numbers" {
   expect run(page([0], bids)) == [sold(1, max_money)]
 }
 
-// A slow model, written from the rules in NOTES.md. It works on the bids as they were given, and
-// finds a price by running the whole auction again with every amount from 0 up.
+// A slow model, written from the rules in README.md and NOTES.md. It works on the bids as they were
+// given, and finds a price by running the whole auction again with every amount from 0 up.
 
 fn model_winners(auction: Auction, bids: [Bid]) -> List<Bid?> {
   ranked = bids.sorted_by(

@@ -998,7 +998,7 @@ test "a failed check doesn't give the advice to rerun, even after an auction" wi
   })
 }
 
-// A slow model of budgets and round amounts, written from the rules in NOTES.md. It rewrites each
+// A slow model of budgets and round amounts, written from the rules in README.md. It rewrites each
 // auction with its bids cut, rounds a price up a unit at a time, and keeps the books in plain maps.
 // Commands with no budgets then give the right answers.
 
