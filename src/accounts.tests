@@ -1,8 +1,8 @@
 import ./auction { max_money }
-import ./samples { account_with, bid, page, sold }
+import ./samples { account_with, bid, auction_of, sold }
 
 test "each price is charged to its bid's advertiser, and a win at 0 counts" {
-  auction = page([0, 0, 0], [bid(7, "ann", 90), bid(3, "bo", 50), bid(5, "cy", 20)])
+  auction = auction_of([0, 0, 0], [bid(7, "ann", 90), bid(3, "bo", 50), bid(5, "cy", 20)])
   var account = Account.new()
   account.charge(auction, [sold(7, 50), none, sold(3, 0)])
   account.charge(auction, [sold(7, 30), none, none])
@@ -19,7 +19,7 @@ test "a bid is cut to what's left, and with nothing left even a bid of 0 takes n
 }
 
 test "a budget can be spent to its last unit, and no further" {
-  auction = page([0], [bid(1, "ann", 90)])
+  auction = auction_of([0], [bid(1, "ann", 90)])
   var account = account_with([("ann", 40)])
   account.charge(auction, [sold(1, 30)])
   expect account.charge(auction, [sold(1, 11)]) fails Unpayable { .. }

@@ -1,7 +1,7 @@
 import ./admission
 import ./auction { Auction, Bid, Money }
 import ./old_module { OldModule }
-import ./samples { Floors, Offers, account_with, bid, page, small_page, sold }
+import ./samples { Floors, Offers, account_with, bid, auction_of, small_auction, sold }
 
 const primes = [101, 211, 307, 401, 503, 601, 701, 809, 907, 1009, 1103, 1201]
 
@@ -11,7 +11,7 @@ fn compared(auction: Auction, round_to: Multiple? = none) -> Comparison {
 }
 
 fn amounts(floors: [Money], bids: [Bid]) -> List<(Cause, Int)> {
-  compared(page(floors, bids)).changes.map(change => (change.cause, change.amount()))
+  compared(auction_of(floors, bids)).changes.map(change => (change.cause, change.amount()))
 }
 
 test "each rule is named when it alone changes a price" {
@@ -26,7 +26,7 @@ test "each rule is named when it alone changes a price" {
 }
 
 test "a new winner at the same price is still a change" {
-  expect compared(page([10], [bid(1, "bo", 50), bid(2, "ann", 50)])).changes
+  expect compared(auction_of([10], [bid(1, "bo", 50), bid(2, "ann", 50)])).changes
     == [Change { position: 0, cause: :rule(:ties), before: sold(1, 50), after: sold(2, 50) }]
 }
 
@@ -36,14 +36,14 @@ test "a position that a new winner leaves empty loses its whole price" {
 }
 
 test "a price that the old rules don't give is unexplained" {
-  auction = page([10], [bid(1, "ann", 90)])
+  auction = auction_of([10], [bid(1, "ann", 90)])
   OldModule.run.answer_next([sold(1, 17)])
   expect compared(auction).changes
     == [Change { position: 0, cause: :unexplained, before: sold(1, 17), after: sold(1, 10) }]
 }
 
 test "a position's changes lead from its old sale to its new one" (floors: Floors, offers: Offers) {
-  comparison = compared(small_page(floors, offers), each(none, 7))
+  comparison = compared(small_auction(floors, offers), each(none, 7))
   var sales = copy comparison.old_sales
   for change in comparison.changes {
     expect change.cause != :unexplained and change.before == sales[change.position]
@@ -57,7 +57,7 @@ test "a rule isn't blamed in an auction that gives it nothing to do" (
   floors: Floors,
   offers: Offers,
 ) {
-  var auction = small_page(floors, offers)
+  var auction = small_auction(floors, offers)
   rule = each(Rule.all)
   var seen = Set<Text>()
   for at, edit offer in auction.bids {
@@ -80,7 +80,7 @@ test "a rule isn't blamed in an auction that gives it nothing to do" (
 test "changes are listed by position, and then by step" {
   // Ann's deal wins first. Bo's price is then set by its own other bid, until that's switched.
   bids = [bid(1, "ann", 90, deal: "gold"), bid(2, "bo", 60), bid(3, "bo", 30), bid(4, "cy", 20)]
-  expect compared(page([10, 10], bids)).changes.map(change => (change.position, change.cause))
+  expect compared(auction_of([10, 10], bids)).changes.map(change => (change.position, change.cause))
     == [(0, :rule(:deal_priority)), (1, :rule(:own_bids)), (1, :rule(:ties))]
 
   // Here the later step changes the better position.
@@ -97,7 +97,7 @@ test "changes that cancel out are all listed" {
 test "totals keep gains and losses apart" {
   var totals = Totals.new()
   for deal in ["gold", "silver", "gold"] {
-    totals.add(compared(page([10], [bid(1, "ann", 90, deal: deal)])))
+    totals.add(compared(auction_of([10], [bid(1, "ann", 90, deal: deal)])))
   }
 
   expect (totals.auctions, totals.old_revenue, totals.new_revenue) == (3, 30, 85)
@@ -106,7 +106,7 @@ test "totals keep gains and losses apart" {
 }
 
 test "the switch of accounts comes after the rules, and rounding up after that" {
-  auction = page([10], [bid(1, "ann", 90), bid(2, "bo", 50)])
+  auction = auction_of([10], [bid(1, "ann", 90), bid(2, "bo", 50)])
   entries = admission.screen(auction).entries
   new_entries = account_with([("ann", 20)]).cut_entries(auction, entries)
   old_sales = OldModule.run(auction)

@@ -1,10 +1,9 @@
 import json
-import ./auction as auctions
+import ./auction { parse }
 import ./old_module { OldModule, Verdict }
 
 test "a made-up auction is valid input" (seed: Int, number: Size) {
-  page = auction(seed, number)
-  expect auctions.parse(json.encode(page)) == page
+  expect parse(json.encode(auction(seed, number))) == auction(seed, number)
 }
 
 test "every verdict of screening comes up" {

@@ -6,7 +6,7 @@ import system
 import ./accounts { Account, Unpayable }
 import ./admission { WronglyAdmitted }
 import ./attribution
-import ./auction { Auction, Repeat }
+import ./auction { Auction, Repeat, has_no_repeats, parse }
 import ./billing { Multiple }
 import ./clearing
 import ./made_up
@@ -55,7 +55,7 @@ table Exit     | code: u8 {
 type Failure { exit: Exit, message: LogLine }
 
 // What guarantees.stet supposes of its input is true of every auction that a command runs.
-claim before admission.screen(page) { auction.has_no_repeats(page) }
+claim before admission.screen(auction) { has_no_repeats(auction) }
 claim before clearing.clear(_, entries) { entries.all_distinct(entry => entry.bid) }
 
 fn main() -> u8 {
@@ -86,16 +86,16 @@ fn clear(review: Review, round_to: Multiple?) {
   has_budgets = review.budgets is not none
   has_statement = has_budgets or review.totals
   var account = opening_account(review.budgets)
-  each_auction(review, page => {
-    var screened = admission.screen(page)
+  each_auction(review, auction => {
+    var screened = admission.screen(auction)
     if has_budgets {
-      screened.entries = account.cut_entries(page, screened.entries)
-      screened.refusals = account.refusals(page, screened.refusals)
+      screened.entries = account.cut_entries(auction, screened.entries)
+      screened.refusals = account.refusals(auction, screened.refusals)
     }
 
-    awards = billing.round_up(clearing.clear(page.positions, screened.entries), round_to)
-    if has_statement { account.charge(page, clearing.sales_of(awards)) }
-    if not review.totals { print(report.awards(page, awards, screened.refusals)) }
+    awards = billing.round_up(clearing.clear(auction.positions, screened.entries), round_to)
+    if has_statement { account.charge(auction, clearing.sales_of(awards)) }
+    if not review.totals { print(report.awards(auction, awards, screened.refusals)) }
   })
 
   if has_statement { print(report.statement(account)) }
@@ -105,24 +105,24 @@ fn compare(review: Review, round_to: Multiple?) {
   has_budgets = review.budgets is not none
   var old_account = opening_account(review.budgets), new_account = copy old_account
   var totals = attribution.Totals.new()
-  each_auction(review, page => {
-    entries = admission.screen(page).entries
+  each_auction(review, auction => {
+    entries = admission.screen(auction).entries
     comparison = attribution.compare(
-      page.positions,
-      old_account.cut_entries(page, entries),
-      new_account.cut_entries(page, entries),
-      if has_budgets { OldModule.run(old_account.cut(page)) } else { OldModule.run(page) },
+      auction.positions,
+      old_account.cut_entries(auction, entries),
+      new_account.cut_entries(auction, entries),
+      if has_budgets { OldModule.run(old_account.cut(auction)) } else { OldModule.run(auction) },
       round_to,
     )
 
     if has_budgets {
-      old_account.charge(page, comparison.old_sales)
-      new_account.charge(page, comparison.new_sales)
+      old_account.charge(auction, comparison.old_sales)
+      new_account.charge(auction, comparison.new_sales)
     }
 
     totals.add(comparison)
     if not review.totals {
-      print(comparison.changes.map(change => report.change(page, change)).join(""))
+      print(comparison.changes.map(change => report.change(auction, change)).join(""))
     }
   })
 
@@ -138,20 +138,20 @@ fn probe(review: Review) {
   has_budgets = review.budgets is not none
   var by_engine = List.filled(Engine.all.size, opening_account(review.budgets))
   var totals = probing.Totals.new()
-  each_auction(review, page => {
+  each_auction(review, auction => {
     var text = ""
     for engine in Engine.all {
       edit account = by_engine[Int(engine)]
       probed = if has_budgets {
-        probing.probe(engine, account.cut(page))
+        probing.probe(engine, account.cut(auction))
       } else {
-        probing.probe(engine, page)
+        probing.probe(engine, auction)
       }
 
-      if has_budgets { account.charge(page, probed.sales) }
+      if has_budgets { account.charge(auction, probed.sales) }
       for result in probed.probes {
         totals.add(engine, result.finding())
-        if not review.totals { text.add(report.probe(page, engine, result)) }
+        if not review.totals { text.add(report.probe(auction, engine, result)) }
       }
     }
 
@@ -191,7 +191,7 @@ fn each_auction(review: Review, handle: fn(Auction) fails Failure | WronglyAdmit
   io.reader_or_stdin(review.file?.path()).each_line(line => {
     number += 1
     if line.trim().is_empty() { return }
-    handle(auction.parse(line))
+    handle(parse(line))
     has_done_auction = true
   }) catch e {
     var stop = match e {

@@ -2,7 +2,9 @@
 import server/scenarios { CommandResult, run_command, start_command, write_file }
 import ./auction { Auction, Bid, Deal, Money, Position }
 import ./old_module { Verdict }
-import ./samples { Bidder, Floors, Offers, Small, bid, budget_line, page, small_page, sold }
+import ./samples {
+  Bidder, Floors, Offers, Small, bid, budget_line, auction_of, small_auction, sold,
+}
 
 const examples: [u8] = embed "../examples/auctions.jsonl"
 const no_bids = `{"id":"a","positions":[{"floor":1}],"advertisers":[],"bids":[]}`
@@ -49,14 +51,14 @@ test "clear shows the floor that applies to each winner, and each reason for a r
 
     """
   with_tool(() => {
-    expect run_command("clear", input: json.encode(page([50, 20, 7], bids)))
+    expect run_command("clear", input: json.encode(auction_of([50, 20, 7], bids)))
       == CommandResult { stdout: expected }
   })
 }
 
 test "each auction stands alone, even if it has another's id" with scenarios {
-  first = json.encode(page([10], [bid(1, "ann", 90), bid(2, "bo", 50)]))
-  second = json.encode(page([10], [bid(1, "ann", 30)]))
+  first = json.encode(auction_of([10], [bid(1, "ann", 90), bid(2, "bo", 50)]))
+  second = json.encode(auction_of([10], [bid(1, "ann", 30)]))
   expected = """
     home, position 1: ann pays 50 (bid 1 offered 90, floor 10)
     home, position 1: ann pays 10 (bid 1 offered 30, floor 10)
@@ -120,12 +122,12 @@ test "a misspelled field is reported on its own line" with scenarios {
 }
 
 fn is_valid(line: Str) -> Bool {
-  _ = auction.parse(line) catch _ { return false }
+  _ = parse(line) catch _ { return false }
   true
 }
 
 test "whatever is wrong with a line, the message names that line and no other" with scenarios {
-  line = json.encode(page([10], [bid(1, "ann", 90, deal: "gold"), bid(2, "bo", 50)]))
+  line = json.encode(auction_of([10], [bid(1, "ann", 90, deal: "gold"), bid(2, "bo", 50)]))
   typo = each("", "z", "1", "\r")
   with_tool(() => {
     for at in 0..line.size {
@@ -212,14 +214,14 @@ test "compare shows each change's position, and a cause's gains apart from its l
     2 auctions: old revenue 110, new revenue 85, change -25
 
     """
-  input = "{json.encode(page([10, 10], bids))}\n{json.encode(page([10], bids[..1]))}"
+  input = "{json.encode(auction_of([10, 10], bids))}\n{json.encode(auction_of([10], bids[..1]))}"
   with_tool(() => {
     expect run_command("compare", input: input) == CommandResult { stdout: expected }
   })
 }
 
 test "every command stops at a repeated bid id, and prints no totals" with scenarios {
-  input = json.encode(page([10], [bid(1, "ann", 90), bid(2, "bo", 50), bid(1, "cy", 70)]))
+  input = json.encode(auction_of([10], [bid(1, "ann", 90), bid(2, "bo", 50), bid(1, "cy", 70)]))
   with_tool(() => {
     expect run_command(each("clear", "compare", "probe"), input: "{input}\n{no_bids}")
       == CommandResult { exit_code: 2, stderr: "clearing: line 1: two bids have the id 1\n" }
@@ -310,7 +312,7 @@ test "a new price that's too high or erratic fails the run too" with scenarios {
   OldModule.screen.answer_next(if finding == "too_high" { [:admitted, :low_quality] } else { both })
   OldModule.screen.answer_next(both)
   OldModule.screen.answer_next(if finding == "erratic" { [:low_quality, :admitted] } else { both })
-  input = json.encode(page([10], [bid(1, "ann", 90), bid(2, "bo", 50)]))
+  input = json.encode(auction_of([10], [bid(1, "ann", 90), bid(2, "bo", 50)]))
   with_tool(() => {
     outcome = run_command("probe", input: input)
     expect outcome.stdout.contains("new price 50 is {finding} (")
@@ -319,7 +321,7 @@ test "a new price that's too high or erratic fails the run too" with scenarios {
 }
 
 test "a failed check exits with 1 when only the totals are printed too" with scenarios {
-  input = json.encode(page([10], [bid(1, "ann", 90)]))
+  input = json.encode(auction_of([10], [bid(1, "ann", 90)]))
   with_tool(() => {
     OldModule.run.answer_next([sold(1, 17)])
     expect run_command("compare --totals", input: input).exit_code == 1
@@ -347,7 +349,7 @@ test "compare and probe leave out refused bids, and an unchanged auction still c
     home, position 1: new price 10 is exact (9 loses, 10 holds, 11 holds)
 
     """
-  input = json.encode(page([10], bids))
+  input = json.encode(auction_of([10], bids))
   with_tool(() => {
     expect run_command("compare", input: input).stdout
       .ends_with("\n1 auction: old revenue 10, new revenue 10, change 0\n")
@@ -1048,11 +1050,11 @@ fn lines_with(output: Str, words: Str) -> List<Text> {
   output.lines().filter(line => line.contains(words)).map(line => "{line}")
 }
 
-fn expect_budgets_match_the_model(budgets: Map<Text, Int>, pages: [Auction], round_to: Int?) {
+fn expect_budgets_match_the_model(budgets: Map<Text, Int>, auctions: [Auction], round_to: Int?) {
   option = if round_to is some(multiple) { " --round-to {multiple}" } else { "" }
   var old_books = Books { budgets }, new_books = Books { budgets, round_to: round_to else 1 }
   var input = "", old_input = "", new_input = ""
-  for whole in pages {
+  for whole in auctions {
     input.add(json.encode(whole) + "\n")
     old_input.add(json.encode(old_books.run(:old_module, whole)) + "\n")
     new_input.add(json.encode(new_books.run(:new_rules, whole)) + "\n")
@@ -1115,7 +1117,7 @@ test "every command matches the model of budgets on small auctions" (
 ) with scenarios {
   expect_budgets_match_the_model(
     Map.of_pairs(budgets.map((bidder, budget) => ("{bidder.name}", Int(budget)))),
-    auctions.map(small => small_page(small.floors, small.offers)),
+    auctions.map(small => small_auction(small.floors, small.offers)),
     none,
   )
 }
@@ -1129,7 +1131,7 @@ test "clear and compare match the model of round amounts on small auctions" (
 ) with scenarios {
   expect_budgets_match_the_model(
     Map.of_pairs(budgets.map((bidder, budget) => ("{bidder.name}", Int(budget)))),
-    auctions.map(small => small_page(small.floors, small.offers)),
+    auctions.map(small => small_auction(small.floors, small.offers)),
     round_to,
   )
 }
@@ -1143,6 +1145,6 @@ test "every command matches the model of budgets on made-up auctions" with scena
     ("echo", 1500),
   ])
   seed = each(1..=3)
-  pages = List.filled_by(80, at => made_up.auction(seed, at))
-  expect_budgets_match_the_model(budgets, pages, each(none, 10, 75))
+  auctions = List.filled_by(80, at => made_up.auction(seed, at))
+  expect_budgets_match_the_model(budgets, auctions, each(none, 10, 75))
 }

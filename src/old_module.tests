@@ -1,7 +1,7 @@
 import ./auction { Auction, Bid, Money, max_money }
-import ./samples { Floors, Offers, bid, page, small_page, sold }
+import ./samples { Floors, Offers, bid, auction_of, small_auction, sold }
 
-fn verdict_on(offer: Bid) -> Verdict { OldModule.screen(page([10], [offer]))[0] }
+fn verdict_on(offer: Bid) -> Verdict { OldModule.screen(auction_of([10], [offer]))[0] }
 
 test "screening gives each of its reasons" {
   expect verdict_on(bid(1, "ann", 50, deal: "gold", category: "shoes")) == :admitted
@@ -38,7 +38,7 @@ test "names match exactly" {
 }
 
 test "an invitation is to one deal, and doesn't list an advertiser" {
-  var auction = page(
+  var auction = auction_of(
     [10],
     [
       bid(1, "ann", 50, deal: "gold"),
@@ -56,7 +56,7 @@ test "an invitation is to one deal, and doesn't list an advertiser" {
 
 test "every blocked category counts, and a bid with no category is in none" {
   bids = [bid(1, "ann", 50), bid(2, "ann", 50, category: ""), bid(3, "ann", 50, category: "cars")]
-  expect OldModule.screen(Auction { ..page([10], bids), blocked_categories: ["", "cars"] })
+  expect OldModule.screen(Auction { ..auction_of([10], bids), blocked_categories: ["", "cars"] })
     == [:admitted, :blocked_category, :blocked_category]
 }
 
@@ -64,12 +64,12 @@ test "screening leaves floors to pricing" { expect verdict_on(bid(1, "ann", 0)) 
 
 test "verdicts come in the order of the bids" {
   bids = [bid(9, "zed", 50), bid(3, "bo", 50)]
-  expect OldModule.screen(page([10], bids)) == [:unknown_advertiser, :admitted]
-  expect OldModule.screen(page([10], [])).is_empty()
+  expect OldModule.screen(auction_of([10], bids)) == [:unknown_advertiser, :admitted]
+  expect OldModule.screen(auction_of([10], [])).is_empty()
 }
 
 test "a verdict doesn't depend on the other bids, or on their order" (offers: Offers) {
-  auction = small_page([10], offers)
+  auction = small_auction([10], offers)
   expect OldModule.screen(auction) == auction.bids.map(offer => verdict_on(offer))
 }
 
@@ -78,25 +78,25 @@ test "a verdict doesn't depend on amounts or floors" (
   offers: Offers,
   any_amount: Money,
 ) {
-  var changed = small_page(floors, offers)
+  var changed = small_auction(floors, offers)
   amount = each(0, any_amount, max_money)
   for edit offer in changed.bids { offer.amount = amount }
-  expect OldModule.screen(changed) == OldModule.screen(small_page([10], offers))
+  expect OldModule.screen(changed) == OldModule.screen(small_auction([10], offers))
 }
 
 test "a winner pays one more than the runner-up, or else the floor" {
   bids = [bid(1, "cy", 30), bid(2, "zed", 99), bid(3, "bo", 70)]
-  expect OldModule.run(page([10, 10, 10], bids)) == [sold(3, 31), sold(1, 10), none]
+  expect OldModule.run(auction_of([10, 10, 10], bids)) == [sold(3, 31), sold(1, 10), none]
 }
 
 test "the largest numbers don't overflow" {
   bids = [bid(1, "bo", max_money - 7, 1_000_000), bid(2, "ann", max_money, 1_000_000)]
-  expect OldModule.run(page([10], bids)) == [sold(2, max_money - 6)]
+  expect OldModule.run(auction_of([10], bids)) == [sold(2, max_money - 6)]
 }
 
 test "the largest ids, priorities and floors reach the module whole" {
   id = each(Int.min_value(), Int.max_value())
-  var auction = page(
+  var auction = auction_of(
     [max_money - 1, 0],
     [
       bid(1, "bo", max_money, deal: "silver"),
@@ -109,34 +109,36 @@ test "the largest ids, priorities and floors reach the module whole" {
   auction.deals[2].priority = 2
   auction.deals[2].floor = max_money
   expect OldModule.run(auction) == [sold(id, max_money - 2), sold(1, 0)]
-  expect OldModule.run(page([max_money - 1], [bid(1, "cy", max_money)])) == [sold(1, max_money - 1)]
+  expect OldModule.run(auction_of([max_money - 1], [bid(1, "cy", max_money)]))
+    == [sold(1, max_money - 1)]
 }
 
 // The rest are the habits that the new rules change.
 
 test "scores are rounded, so 50.4 ties with 50.0" {
-  expect OldModule.run(page([10], [bid(1, "ann", 50), bid(2, "bo", 100, 504)])) == [sold(1, 50)]
+  expect OldModule.run(auction_of([10], [bid(1, "ann", 50), bid(2, "bo", 100, 504)]))
+    == [sold(1, 50)]
 }
 
 test "a tie goes to the bid that arrived first" {
-  expect OldModule.run(page([10], [bid(1, "cy", 50), bid(2, "ann", 50)])) == [sold(1, 50)]
+  expect OldModule.run(auction_of([10], [bid(1, "cy", 50), bid(2, "ann", 50)])) == [sold(1, 50)]
 }
 
 test "a half is rounded up, and anything less is rounded down" {
-  expect OldModule.run(page([0], [bid(1, "bo", 90), bid(2, "ann", 1, 1500)])) == [sold(1, 3)]
-  expect OldModule.run(page([0], [bid(1, "bo", 90), bid(2, "ann", 1, 1499)])) == [sold(1, 2)]
+  expect OldModule.run(auction_of([0], [bid(1, "bo", 90), bid(2, "ann", 1, 1500)])) == [sold(1, 3)]
+  expect OldModule.run(auction_of([0], [bid(1, "bo", 90), bid(2, "ann", 1, 1499)])) == [sold(1, 2)]
 }
 
 test "an advertiser's own bid can be its runner-up" {
-  expect OldModule.run(page([10], [bid(1, "ann", 90), bid(2, "ann", 80)])) == [sold(1, 81)]
+  expect OldModule.run(auction_of([10], [bid(1, "ann", 90), bid(2, "ann", 80)])) == [sold(1, 81)]
 }
 
 test "a runner-up of lower priority sets a deal's price" {
   bids = [bid(1, "ann", 90, deal: "gold"), bid(2, "cy", 200)]
-  expect OldModule.run(page([10], bids)) == [sold(1, 90)]
+  expect OldModule.run(auction_of([10], bids)) == [sold(1, 90)]
 }
 
 test "a deal's floor decides who competes, but the position's floor sets the price" {
-  expect OldModule.run(page([10], [bid(1, "ann", 39, deal: "gold")])) == [none]
-  expect OldModule.run(page([10], [bid(1, "ann", 40, deal: "gold")])) == [sold(1, 10)]
+  expect OldModule.run(auction_of([10], [bid(1, "ann", 39, deal: "gold")])) == [none]
+  expect OldModule.run(auction_of([10], [bid(1, "ann", 40, deal: "gold")])) == [sold(1, 10)]
 }

@@ -1,4 +1,4 @@
-import ./samples { Floors, Offers, bid, page, small_page }
+import ./samples { Floors, Offers, bid, auction_of, small_auction }
 
 test judge {
   :loses, :holds, :holds        => :exact
@@ -14,7 +14,7 @@ test judge {
 }
 
 fn old_findings(floors: [Money], bids: [Bid]) -> List<Finding> {
-  probe(:old_module, page(floors, bids)).probes.map(result => result.finding())
+  probe(:old_module, auction_of(floors, bids)).probes.map(result => result.finding())
 }
 
 test "probes show which way the old module's prices are off" {
@@ -28,12 +28,12 @@ test "a probe keeps the order of arrival" {
 }
 
 test "one unit more holds even if it wins a better position" {
-  expect probe(:new_rules, page([11, 10], [bid(1, "ann", 10)])).probes
+  expect probe(:new_rules, auction_of([11, 10], [bid(1, "ann", 10)])).probes
     == [Probe { position: 1, price: 10, below: :loses, at: :holds, above: :holds }]
 }
 
 test "a better position holds under the old module too" {
-  expect probe(:old_module, page([11, 10], [bid(1, "ann", 10)])).probes
+  expect probe(:old_module, auction_of([11, 10], [bid(1, "ann", 10)])).probes
     == [Probe { position: 1, price: 10, below: :loses, at: :holds, above: :holds }]
 }
 
@@ -43,13 +43,13 @@ test "a refused bid takes no part in a probe" {
     bid(2, "bo", 9000, category: "betting"),
     bid(2, "cy", 9000, deal: "gold"),
   )
-  expect probe(each(Engine.all), page([10], [bid(1, "ann", 90), refused])).probes
+  expect probe(each(Engine.all), auction_of([10], [bid(1, "ann", 90), refused])).probes
     == [Probe { position: 0, price: 10, below: :loses, at: :holds, above: :holds }]
 }
 
 test "a probe bids exactly one unit either side" {
   // The old module charges the position's floor of 10, but the bid holds only from its deal's.
-  var auction = page([10], [bid(1, "ann", 90, deal: "gold")])
+  var auction = auction_of([10], [bid(1, "ann", 90, deal: "gold")])
   (floor, below, at, above) = each(
     (9, Outcome.holds, Outcome.holds, Outcome.holds),
     (10, Outcome.loses, Outcome.holds, Outcome.holds),
@@ -61,13 +61,13 @@ test "a probe bids exactly one unit either side" {
 }
 
 test "an amount that nobody can bid isn't tried" {
-  expect probe(:new_rules, page([0], [bid(1, "ann", 5)])).probes
+  expect probe(:new_rules, auction_of([0], [bid(1, "ann", 5)])).probes
     == [Probe { position: 0, price: 0, below: :out_of_range, at: :holds, above: :holds }]
-  expect probe(:new_rules, page([max_money], [bid(1, "ann", max_money)])).probes
+  expect probe(:new_rules, auction_of([max_money], [bid(1, "ann", max_money)])).probes
     == [Probe { position: 0, price: max_money, below: :loses, at: :holds, above: :out_of_range }]
 }
 
 test "every new price is exact" (floors: Floors, offers: Offers) {
-  expect probe(:new_rules, small_page(floors, offers)).probes
+  expect probe(:new_rules, small_auction(floors, offers)).probes
     .all(result => result.finding() == :exact)
 }

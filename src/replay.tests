@@ -2,7 +2,7 @@ import ./admission
 import ./auction { Auction, max_money }
 import ./made_up
 import ./old_module { OldModule }
-import ./samples { Floors, Offers, bid, page, small_page, sold }
+import ./samples { Floors, Offers, bid, auction_of, small_auction, sold }
 
 // With no new rules a replay has to match the Go module, and with all of them the new code.
 fn expect_both_ends_match(auction: Auction) {
@@ -12,7 +12,7 @@ fn expect_both_ends_match(auction: Auction) {
 }
 
 test "both ends match on small auctions" (floors: Floors, offers: Offers) {
-  expect_both_ends_match(small_page(floors, offers))
+  expect_both_ends_match(small_auction(floors, offers))
 }
 
 test "both ends match on made-up auctions" {
@@ -22,7 +22,7 @@ test "both ends match on made-up auctions" {
 test "both ends match on the smallest and largest numbers" {
   first = bid(2, "bo", each(0, 1, max_money), each(1, 1_000_000), deal: each(none, "silver"))
   second = bid(1, "ann", each(0, max_money - 1, max_money), each(1, 1_000_000))
-  auction = page([each(0, max_money), 0], [first, second])
+  auction = auction_of([each(0, max_money), 0], [first, second])
   expect_both_ends_match(Auction { ..auction, min_quality: 1 })
 }
 
@@ -91,7 +91,7 @@ fn expect_every_step_matches(auction: Auction) {
 }
 
 test "every step matches the slow model on small auctions" (floors: Floors, offers: Offers) {
-  expect_every_step_matches(small_page(floors, offers))
+  expect_every_step_matches(small_auction(floors, offers))
 }
 
 test "every step matches the slow model on made-up auctions" {

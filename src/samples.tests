@@ -4,7 +4,7 @@ import ./accounts { Account }
 import ./auction { Auction, Bid, Deal, Money, Position, Quality, Sale }
 
 // Ties go to ann, then bo, then cy. Only ann and bo are invited to the deals.
-pub fn page(floors: [Money], bids: [Bid]) -> Auction {
+pub fn auction_of(floors: [Money], bids: [Bid]) -> Auction {
   Auction {
     id: "home",
     positions: floors.map(floor => Position { floor }),
@@ -62,12 +62,12 @@ pub type Offers = List<Offer> where it.size <= 12
 pub type Floors = List<Small> where it.size <= 4
 
 // The ids are in neither rising nor falling order.
-pub fn small_page(floors: Floors, offers: Offers) -> Auction {
+pub fn small_auction(floors: Floors, offers: Offers) -> Auction {
   var bids = List<Bid>()
   for at, offer in offers {
     deal = offer.market?.name
     bids.push(bid(at * 5 % 13, offer.bidder.name, offer.amount, offer.weight.quality, deal))
   }
 
-  page(floors.map(floor => Money(floor)), bids)
+  auction_of(floors.map(floor => Money(floor)), bids)
 }
