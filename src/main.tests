@@ -3,10 +3,12 @@ import server/scenarios { CommandResult, run_command, start_command, write_file 
 import ./auction { Auction, Bid, Deal, Money, Position }
 import ./old_module { Verdict }
 import ./samples {
-  Bidder, Floors, Offers, Small, bid, budget_line, auction_of, small_auction, sold,
+  Bidder, Floors, Offers, Small, bid, budget_line, as_input, auction_of, small_auction, sold,
 }
 
 const examples: [u8] = embed "../examples/auctions.jsonl"
+
+// This line is written out for the tests that damage it, or that are about where a line ends.
 const no_bids = `{"id":"a","positions":[{"floor":1}],"advertisers":[],"bids":[]}`
 
 fn with_tool(scene: fn()) {
@@ -51,21 +53,22 @@ test "clear shows the floor that applies to each winner, and each reason for a r
 
     """
   with_tool(() => {
-    expect run_command("clear", input: json.encode(auction_of([50, 20, 7], bids)))
+    expect run_command("clear", input: as_input([auction_of([50, 20, 7], bids)]))
       == CommandResult { stdout: expected }
   })
 }
 
 test "each auction stands alone, even if it has another's id" with scenarios {
-  first = json.encode(auction_of([10], [bid(1, "ann", 90), bid(2, "bo", 50)]))
-  second = json.encode(auction_of([10], [bid(1, "ann", 30)]))
+  first = auction_of([10], [bid(1, "ann", 90), bid(2, "bo", 50)])
+  second = auction_of([10], [bid(1, "ann", 30)])
   expected = """
     home, position 1: ann pays 50 (bid 1 offered 90, floor 10)
     home, position 1: ann pays 10 (bid 1 offered 30, floor 10)
 
     """
   with_tool(() => {
-    expect run_command("clear", input: "{first}\n{second}") == CommandResult { stdout: expected }
+    expect run_command("clear", input: as_input([first, second]))
+      == CommandResult { stdout: expected }
   })
 }
 
@@ -79,15 +82,14 @@ test "standard input is read, and blank lines are skipped" with scenarios {
 
 test "a name can't forge a line of output" with scenarios {
   with_tool(() => {
-    expect run_command("clear", input: no_bids.replace(`"a"`, `"a\nb"`)).stdout
+    expect run_command("clear", input: as_input([auction_of([1], [], id: "a\nb")])).stdout
       == "a\u{fffd}b, position 1: empty\n"
   })
 }
 
 test "no kind of line shows a name's control characters" with scenarios {
-  input = `{"id":"a\r\u001b","positions":[{"floor":1}],"advertisers":["x\n"],"bids":[`
-    + `{"id":1,"advertiser":"x\n","amount":9},{"id":2,"advertiser":"x\n","amount":5},`
-    + `{"id":3,"advertiser":"y","amount":5}]}`
+  bids = [bid(1, "x\n", 9), bid(2, "x\n", 5), bid(3, "y", 5)]
+  input = as_input([Auction { ..auction_of([1], bids, id: "a\r\u{1b}"), advertisers: ["x\n"] }])
   name = "a\u{fffd}\u{fffd}"
   with_tool(() => {
     expect run_command("clear", input: input).stdout
@@ -127,7 +129,8 @@ fn is_valid(line: Str) -> Bool {
 }
 
 test "whatever is wrong with a line, the message names that line and no other" with scenarios {
-  line = json.encode(auction_of([10], [bid(1, "ann", 90, deal: "gold"), bid(2, "bo", 50)]))
+  auction = auction_of([10], [bid(1, "ann", 90, deal: "gold"), bid(2, "bo", 50)])
+  line = as_input([auction]).trim_end()
   typo = each("", "z", "1", "\r")
   with_tool(() => {
     for at in 0..line.size {
@@ -187,9 +190,9 @@ test "compare lists each change, and totals them by cause" with scenarios {
 }
 
 test "a gain is shown with its sign" with scenarios {
-  input = `{"id":"a","positions":[{"floor":3}],"advertisers":["x"],`
-    + `"deals":[{"id":"d","priority":1,"floor":8,"advertisers":["x"]}],`
-    + `"bids":[{"id":1,"advertiser":"x","amount":9,"deal":"d"}]}`
+  var auction = auction_of([3], [bid(1, "ann", 9, deal: "gold")], id: "a")
+  auction.deals[0].floor = 8
+  input = as_input([auction])
   with_tool(() => {
     lines = run_command("compare", input: input).stdout
     expect lines.starts_with("a, position 1: floors +5 (bid 1 at 3 -> bid 1 at 8)\n")
@@ -214,16 +217,16 @@ test "compare shows each change's position, and a cause's gains apart from its l
     2 auctions: old revenue 110, new revenue 85, change -25
 
     """
-  input = "{json.encode(auction_of([10, 10], bids))}\n{json.encode(auction_of([10], bids[..1]))}"
+  input = as_input([auction_of([10, 10], bids), auction_of([10], bids[..1])])
   with_tool(() => {
     expect run_command("compare", input: input) == CommandResult { stdout: expected }
   })
 }
 
 test "every command stops at a repeated bid id, and prints no totals" with scenarios {
-  input = json.encode(auction_of([10], [bid(1, "ann", 90), bid(2, "bo", 50), bid(1, "cy", 70)]))
+  input = as_input([auction_of([10], [bid(1, "ann", 90), bid(2, "bo", 50), bid(1, "cy", 70)])])
   with_tool(() => {
-    expect run_command(each("clear", "compare", "probe"), input: "{input}\n{no_bids}")
+    expect run_command(each("clear", "compare", "probe"), input: input + no_bids)
       == CommandResult { exit_code: 2, stderr: "clearing: line 1: two bids have the id 1\n" }
   })
 }
@@ -238,7 +241,7 @@ test "compare prints no totals for input that it couldn't finish" with scenarios
 test "an unexplained change is shown, and fails the comparison" with scenarios {
   OldModule.run.answer_next([sold(9, 4)])
   with_tool(() => {
-    outcome = run_command("compare", input: no_bids)
+    outcome = run_command("compare", input: as_input([auction_of([1], [], id: "a")]))
     expect outcome.stdout.starts_with("a, position 1: unexplained -4 (bid 9 at 4 -> empty)\n")
     expect outcome.stderr == "clearing: no rule explains some of the changes\n"
     expect outcome.exit_code == 1
@@ -248,7 +251,7 @@ test "an unexplained change is shown, and fails the comparison" with scenarios {
 test "an unexplained change fails the comparison even if it moves no money" with scenarios {
   OldModule.run.answer_next([sold(9, 0)])
   with_tool(() => {
-    outcome = run_command("compare", input: no_bids)
+    outcome = run_command("compare", input: as_input([auction_of([1], [], id: "a")]))
     expect outcome.stdout.starts_with("a, position 1: unexplained 0 (bid 9 at 0 -> empty)\n")
     expect outcome.exit_code == 1
   })
@@ -294,8 +297,7 @@ test "a new price that isn't exact fails the run" with scenarios {
     OldModule.screen.answer_next([verdict])
   }
 
-  input = `{"id":"a","positions":[{"floor":3}],"advertisers":["x"],`
-    + `"bids":[{"id":1,"advertiser":"x","amount":9}]}`
+  input = as_input([auction_of([3], [bid(1, "ann", 9)])])
   with_tool(() => {
     outcome = run_command("probe", input: input)
     expect outcome.stdout.contains("new price 3 is too_low (2 loses, 3 loses, 4 holds)")
@@ -312,7 +314,7 @@ test "a new price that's too high or erratic fails the run too" with scenarios {
   OldModule.screen.answer_next(if finding == "too_high" { [:admitted, :low_quality] } else { both })
   OldModule.screen.answer_next(both)
   OldModule.screen.answer_next(if finding == "erratic" { [:low_quality, :admitted] } else { both })
-  input = json.encode(auction_of([10], [bid(1, "ann", 90), bid(2, "bo", 50)]))
+  input = as_input([auction_of([10], [bid(1, "ann", 90), bid(2, "bo", 50)])])
   with_tool(() => {
     outcome = run_command("probe", input: input)
     expect outcome.stdout.contains("new price 50 is {finding} (")
@@ -321,7 +323,7 @@ test "a new price that's too high or erratic fails the run too" with scenarios {
 }
 
 test "a failed check exits with 1 when only the totals are printed too" with scenarios {
-  input = json.encode(auction_of([10], [bid(1, "ann", 90)]))
+  input = as_input([auction_of([10], [bid(1, "ann", 90)])])
   with_tool(() => {
     OldModule.run.answer_next([sold(1, 17)])
     expect run_command("compare --totals", input: input).exit_code == 1
@@ -349,7 +351,7 @@ test "compare and probe leave out refused bids, and an unchanged auction still c
     home, position 1: new price 10 is exact (9 loses, 10 holds, 11 holds)
 
     """
-  input = json.encode(auction_of([10], bids))
+  input = as_input([auction_of([10], bids)])
   with_tool(() => {
     expect run_command("compare", input: input).stdout
       .ends_with("\n1 auction: old revenue 10, new revenue 10, change 0\n")
@@ -357,18 +359,15 @@ test "compare and probe leave out refused bids, and an unchanged auction still c
   })
 }
 
-// A line of input: an auction with one position, in which ann wins ties.
-fn one_position(id: Str, floor: Money, bids: [Bid]) -> Text {
-  positions: List<Position> = [Position { floor }]
-  json.encode(Auction { id, positions, advertisers: ["ann", "bo"], bids: copy bids }) + "\n"
-}
-
-fn four_auctions() -> Text {
+// With a budget of 100, ann wins a, is outbid in b, spends the rest in c and takes no part in d.
+fn ann_runs_out() -> Text {
   bids = [bid(1, "ann", 100), bid(2, "bo", 60)]
-  one_position("a", 10, bids)
-    + one_position("b", 10, bids)
-    + one_position("c", 10, [bid(1, "bo", 40), bid(2, "ann", 100)])
-    + one_position("d", 10, bids)
+  as_input([
+    auction_of([10], bids, id: "a"),
+    auction_of([10], bids, id: "b"),
+    auction_of([10], [bid(1, "bo", 40), bid(2, "ann", 100)], id: "c"),
+    auction_of([10], bids, id: "d"),
+  ])
 }
 
 test "clear --totals prints the statement alone" with scenarios {
@@ -379,7 +378,7 @@ test "clear --totals prints the statement alone" with scenarios {
 
     """
   with_tool(() => {
-    expect run_command("clear --totals", input: four_auctions())
+    expect run_command("clear --totals", input: ann_runs_out())
       == CommandResult { stdout: expected }
     expect run_command("clear --totals", input: "").stdout
       == "advertiser  budget  wins  spent  left\n0 auctions: revenue 0\n"
@@ -415,7 +414,7 @@ test "a statement sorts names by code point, and counts their widths in characte
 
     """
   with_tool(() => {
-    expect run_command("clear --totals", input: json.encode(auction)).stdout == expected
+    expect run_command("clear --totals", input: as_input([auction])).stdout == expected
   })
 }
 
@@ -441,9 +440,9 @@ test "clear cuts bids to what's left, until a budget is spent" with scenarios {
 
     """
   with_tool(() => {
-    expect run_budgeted("clear", budget_line("ann", 100), four_auctions())
+    expect run_budgeted("clear", budget_line("ann", 100), ann_runs_out())
       == CommandResult { stdout: sales + statement }
-    expect run_budgeted("clear --totals", budget_line("ann", 100), four_auctions())
+    expect run_budgeted("clear --totals", budget_line("ann", 100), ann_runs_out())
       == CommandResult { stdout: statement }
   })
 }
@@ -493,7 +492,7 @@ test "the cut amount counts for floors, deals and scores, and screening's reason
 
     """
   with_tool(() => {
-    expect run_budgeted("clear", budgets, "{json.encode(first)}\n{json.encode(second)}\n")
+    expect run_budgeted("clear", budgets, as_input([first, second]))
       == CommandResult { stdout: expected }
   })
 }
@@ -513,7 +512,7 @@ test "a bad budgets file stops the run before any output, and is named with its 
     ("nonsense", "must be JSON, but has a syntax error at byte 0"),
   )
   with_tool(() => {
-    expect run_budgeted(command, "{budget_line("ann", 100)} \r\n{line}\n", four_auctions())
+    expect run_budgeted(command, "{budget_line("ann", 100)} \r\n{line}\n", ann_runs_out())
       == CommandResult { exit_code: 2, stderr: "clearing: budgets.jsonl: line 3: {message}\n" }
     expect run_command("{command} --budgets gone examples")
       == CommandResult { exit_code: 2, stderr: "clearing: \"gone\": no such file or folder\n" }
@@ -521,7 +520,8 @@ test "a bad budgets file stops the run before any output, and is named with its 
 }
 
 test "after a bad auction line, what was printed stays and no statement follows" with scenarios {
-  input = one_position("a", 10, [bid(1, "ann", 100), bid(2, "bo", 60)]) + `{"id":"b"}`
+  input =
+    as_input([auction_of([10], [bid(1, "ann", 100), bid(2, "bo", 60)], id: "a")]) + `{"id":"b"}`
   with_tool(() => {
     outcome = run_budgeted("clear", budget_line("ann", 70), input)
     expect outcome.stdout == "a, position 1: ann pays 60 (bid 1 offered 100, cut to 70, floor 10)\n"
@@ -530,10 +530,12 @@ test "after a bad auction line, what was printed stays and no statement follows"
 }
 
 // The old prices use up more of ann's budget in the first of these than the new ones do.
-fn three_auctions() -> Text {
-  one_position("a", 10, [bid(1, "ann", 100), bid(2, "ann", 80), bid(3, "bo", 30)])
-    + one_position("b", 10, [bid(1, "ann", 100), bid(2, "bo", 50)])
-    + one_position("c", 15, [bid(1, "ann", 100)])
+fn old_prices_spend_faster() -> Text {
+  as_input([
+    auction_of([10], [bid(1, "ann", 100), bid(2, "ann", 80), bid(3, "bo", 30)], id: "a"),
+    auction_of([10], [bid(1, "ann", 100), bid(2, "bo", 50)], id: "b"),
+    auction_of([15], [bid(1, "ann", 100)], id: "c"),
+  ])
 }
 
 test "compare keeps two accounts, and shows what their difference causes" with scenarios {
@@ -559,9 +561,9 @@ test "compare keeps two accounts, and shows what their difference causes" with s
 
     """
   with_tool(() => {
-    expect run_budgeted("compare", budget_line("ann", 100), three_auctions())
+    expect run_budgeted("compare", budget_line("ann", 100), old_prices_spend_faster())
       == CommandResult { stdout: changes + totals }
-    expect run_budgeted("compare --totals", budget_line("ann", 100), three_auctions())
+    expect run_budgeted("compare --totals", budget_line("ann", 100), old_prices_spend_faster())
       == CommandResult { stdout: totals }
   })
 }
@@ -582,7 +584,7 @@ test "an empty budgets file still gives the row for budgets and the table of spe
     1 auction: old revenue 61, new revenue 60, change -1
 
     """
-  input = one_position("a", 10, [bid(1, "ann", 100), bid(2, "bo", 60)])
+  input = as_input([auction_of([10], [bid(1, "ann", 100), bid(2, "bo", 60)], id: "a")])
   with_tool(() => {
     expect run_budgeted("compare --totals", "", input) == CommandResult { stdout: expected }
     expect run_budgeted("compare --totals", "", input + "nonsense").stdout == ""
@@ -593,10 +595,11 @@ test "an old sale that no budget covers stops the run" with scenarios {
   command = each("compare", "probe")
   OldModule.run.answer_next([sold(1, 71)])
   with_tool(() => {
-    expect run_budgeted(command, budget_line("ann", 70), three_auctions()) == CommandResult {
-      exit_code: 1,
-      stderr: "clearing: line 1: bid 1 was sold at 71, which no budget covers\n",
-    }
+    expect run_budgeted(command, budget_line("ann", 70), old_prices_spend_faster())
+      == CommandResult {
+        exit_code: 1,
+        stderr: "clearing: line 1: bid 1 was sold at 71, which no budget covers\n",
+      }
   })
 }
 
@@ -614,7 +617,7 @@ test "probe cuts each side by its own account" with scenarios {
 
     """
   with_tool(() => {
-    expect run_budgeted("probe", budget_line("ann", 100), three_auctions())
+    expect run_budgeted("probe", budget_line("ann", 100), old_prices_spend_faster())
       == CommandResult { stdout: expected }
   })
 }
@@ -622,8 +625,10 @@ test "probe cuts each side by its own account" with scenarios {
 test "a probe tries one unit more than is left, and a spent advertiser takes no part in it"
     with scenarios {
   // The tie in a goes to bo under the old rules. Under the new, it goes to ann, who spends all 40.
-  input = one_position("a", 0, [bid(1, "bo", 40), bid(2, "ann", 100)])
-    + one_position("b", 0, [bid(1, "ann", 100), bid(2, "bo", 60)])
+  input = as_input([
+    auction_of([0], [bid(1, "bo", 40), bid(2, "ann", 100)], id: "a"),
+    auction_of([0], [bid(1, "ann", 100), bid(2, "bo", 60)], id: "b"),
+  ])
   expected = """
     a, position 1: old price 40 is exact (39 loses, 40 holds, 41 holds)
     a, position 1: new price 40 is exact (39 loses, 40 holds, 41 holds)
@@ -638,7 +643,7 @@ test "a probe tries one unit more than is left, and a spent advertiser takes no 
 }
 
 // With `--round-to 10`, these have a price of 0, one that's set by a deal and one by a quality.
-fn uneven_auctions() -> Text {
+fn uneven_prices() -> Text {
   advertisers: List<Text> = ["ann", "bo", "cy"]
   news = Auction {
     id: "news",
@@ -655,8 +660,8 @@ fn uneven_auctions() -> Text {
     bids: [bid(1, "ann", 200), bid(2, "bo", 88, deal: "gold")],
   }
 
-  "{json.encode(news)}\n{json.encode(sport)}\n"
-    + one_position("games", 10, [bid(1, "ann", 90, 1500), bid(2, "bo", 70)])
+  games = auction_of([10], [bid(1, "ann", 90, 1500), bid(2, "bo", 70)], id: "games")
+  as_input([news, sport, games])
 }
 
 test "clear rounds each price up, and the statement counts that" with scenarios {
@@ -678,18 +683,20 @@ test "clear rounds each price up, and the statement counts that" with scenarios 
 
     """
   with_tool(() => {
-    expect run_command("clear --round-to 10", input: uneven_auctions())
+    expect run_command("clear --round-to 10", input: uneven_prices())
       == CommandResult { stdout: sales }
-    expect run_command("clear --round-to 25 --totals", input: uneven_auctions())
+    expect run_command("clear --round-to 25 --totals", input: uneven_prices())
       == CommandResult { stdout: statement }
   })
 }
 
 // With a budget of 98, ann can afford b after paying 41 for a, but not after paying 50.
-fn close_auctions() -> Text {
-  one_position("a", 10, [bid(1, "ann", 100), bid(2, "bo", 41)])
-    + one_position("b", 10, [bid(1, "ann", 100), bid(2, "bo", 55)])
-    + one_position("c", 10, [bid(1, "ann", 100), bid(2, "bo", 13)])
+fn rounding_up_costs_a_win() -> Text {
+  as_input([
+    auction_of([10], [bid(1, "ann", 100), bid(2, "bo", 41)], id: "a"),
+    auction_of([10], [bid(1, "ann", 100), bid(2, "bo", 55)], id: "b"),
+    auction_of([10], [bid(1, "ann", 100), bid(2, "bo", 13)], id: "c"),
+  ])
 }
 
 test "the rounded price comes off the budget" with scenarios {
@@ -704,19 +711,19 @@ test "the rounded price comes off the budget" with scenarios {
 
     """
   with_tool(() => {
-    expect run_budgeted("clear --round-to 10", budget_line("ann", 98), close_auctions())
+    expect run_budgeted("clear --round-to 10", budget_line("ann", 98), rounding_up_costs_a_win())
       == CommandResult { stdout: expected }
   })
 }
 
-// The next multiple of 10 is above bo's bid in a, and above a budget of 47 for ann in b.
-fn tight_auctions() -> Text {
-  one_position("a", 41, [bid(1, "bo", 45)])
-    + one_position("b", 41, [bid(1, "ann", 100)])
-    + one_position("c", 0, [bid(1, "ann", 100)])
-}
-
 test "rounding never takes a price above the bid, or above what's left" with scenarios {
+  // The next multiple of 10 is above bo's bid in a, and above a budget of 47 for ann in b.
+  input = as_input([
+    auction_of([41], [bid(1, "bo", 45)], id: "a"),
+    auction_of([41], [bid(1, "ann", 100)], id: "b"),
+    auction_of([0], [bid(1, "ann", 100)], id: "c"),
+  ])
+
   expected = """
     a, position 1: bo pays 45 (bid 1 offered 45, floor 41)
     b, position 1: ann pays 47 (bid 1 offered 100, cut to 47, floor 41)
@@ -729,14 +736,14 @@ test "rounding never takes a price above the bid, or above what's left" with sce
 
     """
   with_tool(() => {
-    expect run_budgeted("clear --round-to 10", budget_line("ann", 47), tight_auctions())
+    expect run_budgeted("clear --round-to 10", budget_line("ann", 47), input)
       == CommandResult { stdout: expected }
   })
 }
 
 test "an advertiser with too little left for any floor simply loses" with scenarios {
   command = each("clear", "clear --round-to 10")
-  input = one_position("a", 10, [bid(1, "ann", 100), bid(2, "bo", 60)])
+  input = as_input([auction_of([10], [bid(1, "ann", 100), bid(2, "bo", 60)], id: "a")])
   with_tool(() => {
     expect run_budgeted(command, budget_line("ann", 9), input).stdout
       .starts_with("a, position 1: bo pays 10 (bid 2 offered 60, floor 10)\nadvertiser ")
@@ -764,7 +771,7 @@ test "compare puts rounding up down to billing" with scenarios {
 
     """
   with_tool(() => {
-    expect run_command("compare --round-to 10", input: uneven_auctions())
+    expect run_command("compare --round-to 10", input: uneven_prices())
       == CommandResult { stdout: expected }
   })
 }
@@ -794,7 +801,7 @@ test "what rounded prices do to later auctions falls under budgets" with scenari
 
     """
   with_tool(() => {
-    expect run_budgeted("compare --round-to 10", budget_line("ann", 98), close_auctions())
+    expect run_budgeted("compare --round-to 10", budget_line("ann", 98), rounding_up_costs_a_win())
       == CommandResult { stdout: expected }
   })
 }
@@ -813,14 +820,17 @@ test "billing has its row even if it changes nothing" with scenarios {
 
     """
   with_tool(() => {
-    expect run_command("compare --round-to 1 --totals", input: uneven_auctions())
+    expect run_command("compare --round-to 1 --totals", input: uneven_prices())
       == CommandResult { stdout: expected }
   })
 }
 
 test "compare stops a rounded price at the bid as the new account cuts it" with scenarios {
   // After a, ann has 49 left in the old account and 45 in the new.
-  input = one_position("a", 41, [bid(1, "ann", 45)]) + one_position("b", 41, [bid(1, "ann", 100)])
+  input = as_input([
+    auction_of([41], [bid(1, "ann", 45)], id: "a"),
+    auction_of([41], [bid(1, "ann", 100)], id: "b"),
+  ])
   changes = """
     a, position 1: billing +4 (bid 1 at 41 -> bid 1 at 45)
     b, position 1: billing +4 (bid 1 at 41 -> bid 1 at 45)
@@ -939,7 +949,7 @@ test "any bad line gives the advice to rerun exactly if an auction was done with
   bad: BadLine,
 ) with scenarios {
   command = "{reviewer.name}{if is_totals_only { " --totals" } else { "" }}"
-  sale = one_position("a", 10, [bid(1, "ann", 100), bid(2, "bo", 60)])
+  sale = as_input([auction_of([10], [bid(1, "ann", 100), bid(2, "bo", 60)], id: "a")])
   good = before.map(line => if line is :auction { sale } else { " \n" }).join("")
   input = "{good}{bad.text}\n{sale}"
   with_tool(() => {
@@ -985,18 +995,14 @@ test "any failed read gives the advice to rerun exactly if an auction was done w
 
 test "a failed check doesn't give the advice to rerun, even after an auction" with scenarios {
   command = each("compare", "probe")
+  input = as_input([auction_of([1], [])]) + old_prices_spend_faster()
   OldModule.run.answer_next([none])
   OldModule.run.answer_next([sold(1, 71)])
   with_tool(() => {
-    expect run_budgeted(
-      "{command} --totals",
-      budget_line("ann", 70),
-      "{no_bids}\n{three_auctions()}",
-    )
-      == CommandResult {
-        exit_code: 1,
-        stderr: "clearing: line 2: bid 1 was sold at 71, which no budget covers\n",
-      }
+    expect run_budgeted("{command} --totals", budget_line("ann", 70), input) == CommandResult {
+      exit_code: 1,
+      stderr: "clearing: line 2: bid 1 was sold at 71, which no budget covers\n",
+    }
   })
 }
 
@@ -1053,12 +1059,9 @@ fn lines_with(output: Str, words: Str) -> List<Text> {
 fn expect_budgets_match_the_model(budgets: Map<Text, Int>, auctions: [Auction], round_to: Int?) {
   option = if round_to is some(multiple) { " --round-to {multiple}" } else { "" }
   var old_books = Books { budgets }, new_books = Books { budgets, round_to: round_to else 1 }
-  var input = "", old_input = "", new_input = ""
-  for whole in auctions {
-    input.add(json.encode(whole) + "\n")
-    old_input.add(json.encode(old_books.run(:old_module, whole)) + "\n")
-    new_input.add(json.encode(new_books.run(:new_rules, whole)) + "\n")
-  }
+  input = as_input(auctions)
+  old_input = as_input(auctions.map(whole => old_books.run(:old_module, whole)))
+  new_input = as_input(auctions.map(whole => new_books.run(:new_rules, whole)))
 
   var statement = List<Text>(), spending = List<Text>()
   for name in Set.of(budgets.keys() + old_books.wins.keys() + new_books.wins.keys())

@@ -4,9 +4,9 @@ import ./accounts { Account }
 import ./auction { Auction, Bid, Deal, Money, Position, Quality, Sale }
 
 // Ties go to ann, then bo, then cy. Only ann and bo are invited to the deals.
-pub fn auction_of(floors: [Money], bids: [Bid]) -> Auction {
+pub fn auction_of(floors: [Money], bids: [Bid], id: Str = "home") -> Auction {
   Auction {
-    id: "home",
+    id,
     positions: floors.map(floor => Position { floor }),
     advertisers: ["ann", "bo", "cy"],
     deals: [
@@ -32,6 +32,11 @@ pub fn bid(
 }
 
 pub fn sold(winner: Int, price: Money) -> Sale? { Sale { bid: winner, price } }
+
+// Returns the auctions as a command's input, with one on each line.
+pub fn as_input(auctions: [Auction]) -> Text {
+  auctions.map(auction => json.encode(auction) + "\n").join("")
+}
 
 pub fn budget_line(advertiser: Str, budget: Int) -> Text {
   "\{\"advertiser\":{json.quote(advertiser)},\"budget\":{budget}}\n"
