@@ -6,70 +6,25 @@ import ./samples {
   Bidder, Floors, Offers, Small, bid, budget_line, as_input, auction_of, small_auction, sold,
 }
 
-const examples: [u8] = embed "../examples/auctions.jsonl"
+pub const examples: [u8] = embed "../examples/auctions.jsonl"
 
 // This line is written out for the tests that damage it, or that are about where a line ends.
 const no_bids = `{"id":"a","positions":[{"floor":1}],"advertisers":[],"bids":[]}`
 
-fn with_tool(scene: fn()) {
+pub fn with_tool(scene: fn()) {
   scenarios.run(main, autostart: false, files: [("examples", examples.utf8_lossy())], scene)
 }
 
-test "clear prints winners, prices, empty positions and refused bids" with scenarios {
-  expected = """
-    news, position 1: ann pays 23 (bid 1 offered 90, floor 10)
-    news, position 2: bo pays 10 (bid 3 offered 45, floor 10)
-    news, bid 4: refused, unknown_advertiser
-    sport, position 1: bo pays 40 (bid 2 offered 90, floor 40)
-    games, position 1: ann pays 25 (bid 2 offered 25, floor 10)
-    games, position 2: empty
-
-    """
-  with_tool(() => {
-    expect run_command("clear examples") == CommandResult { stdout: expected }
-  })
+pub fn run_budgeted(command: Str, budgets: Str, input: Str) -> CommandResult {
+  write_file("budgets.jsonl", budgets)
+  run_command("{command} --budgets budgets.jsonl", input: input)
 }
 
-test "clear shows the floor that applies to each winner, and each reason for a refusal"
-    with scenarios {
-  bids = [
-    bid(1, "cy", 30),
-    bid(2, "cy", 99, deal: "gold"),
-    bid(3, "bo", 90, deal: "gold"),
-    bid(4, "ann", 99, deal: "tin"),
-    bid(5, "ann", 99, quality: 99),
-    bid(6, "ann", 99, category: "betting"),
-    bid(7, "ann", 9),
-  ]
-
-  expected = """
-    home, position 1: bo pays 40 (bid 3 offered 90, floor 40)
-    home, position 2: cy pays 20 (bid 1 offered 30, floor 20)
-    home, position 3: ann pays 7 (bid 7 offered 9, floor 7)
-    home, bid 2: refused, not_invited
-    home, bid 4: refused, unknown_deal
-    home, bid 5: refused, low_quality
-    home, bid 6: refused, blocked_category
-
-    """
-  with_tool(() => {
-    expect run_command("clear", input: as_input([auction_of([50, 20, 7], bids)]))
-      == CommandResult { stdout: expected }
-  })
-}
-
-test "each auction stands alone, even if it has another's id" with scenarios {
-  first = auction_of([10], [bid(1, "ann", 90), bid(2, "bo", 50)])
-  second = auction_of([10], [bid(1, "ann", 30)])
-  expected = """
-    home, position 1: ann pays 50 (bid 1 offered 90, floor 10)
-    home, position 1: ann pays 10 (bid 1 offered 30, floor 10)
-
-    """
-  with_tool(() => {
-    expect run_command("clear", input: as_input([first, second]))
-      == CommandResult { stdout: expected }
-  })
+// Returns the rows of the table of advertisers, with one space between cells.
+pub fn advertiser_rows(output: Str) -> List<Text> {
+  lines = output.lines()
+  heading = lines.find_where(line => line.starts_with("advertiser")) else panic("it has a table")
+  lines[heading + 1..lines.size - 1].map(line => line.words().list().join(" "))
 }
 
 test "standard input is read, and blank lines are skipped" with scenarios {
@@ -163,66 +118,6 @@ test "generate repeats its auctions for a seed, and clear reads them" with scena
   })
 }
 
-const example_totals = """
-  cause          changes  gained  lost  net
-  floors               0       0     0    0
-  deal_priority        1       0    31  -31
-  own_bids             1       0    57  -57
-  rounding             1       0     1   -1
-  ties                 1       0    25  -25
-  unexplained          0       0     0    0
-  3 auctions: old revenue 212, new revenue 98, change -114
-
-  """
-
-test "compare lists each change, and totals them by cause" with scenarios {
-  changes = """
-    news, position 1: own_bids -57 (bid 1 at 81 -> bid 1 at 24)
-    news, position 1: rounding -1 (bid 1 at 24 -> bid 1 at 23)
-    sport, position 1: deal_priority -31 (bid 2 at 71 -> bid 2 at 40)
-    games, position 1: ties -25 (bid 1 at 50 -> bid 2 at 25)
-
-    """
-  with_tool(() => {
-    expect run_command("compare examples") == CommandResult { stdout: changes + example_totals }
-    expect run_command("compare --totals examples") == CommandResult { stdout: example_totals }
-  })
-}
-
-test "a gain is shown with its sign" with scenarios {
-  var auction = auction_of([3], [bid(1, "ann", 9, deal: "gold")], id: "a")
-  auction.deals[0].floor = 8
-  input = as_input([auction])
-  with_tool(() => {
-    lines = run_command("compare", input: input).stdout
-    expect lines.starts_with("a, position 1: floors +5 (bid 1 at 3 -> bid 1 at 8)\n")
-    expect lines.ends_with("1 auction: old revenue 3, new revenue 8, change +5\n")
-  })
-}
-
-test "compare shows each change's position, and a cause's gains apart from its losses"
-    with scenarios {
-  bids = [bid(1, "ann", 90, deal: "gold"), bid(2, "bo", 90, deal: "silver")]
-  expected = """
-    home, position 1: deal_priority -50 (bid 1 at 90 -> bid 1 at 40)
-    home, position 2: floors -5 (bid 2 at 10 -> bid 2 at 5)
-    home, position 1: floors +30 (bid 1 at 10 -> bid 1 at 40)
-    cause          changes  gained  lost  net
-    floors               2      30     5  +25
-    deal_priority        1       0    50  -50
-    own_bids             0       0     0    0
-    rounding             0       0     0    0
-    ties                 0       0     0    0
-    unexplained          0       0     0    0
-    2 auctions: old revenue 110, new revenue 85, change -25
-
-    """
-  input = as_input([auction_of([10, 10], bids), auction_of([10], bids[..1])])
-  with_tool(() => {
-    expect run_command("compare", input: input) == CommandResult { stdout: expected }
-  })
-}
-
 test "every command stops at a repeated bid id, and prints no totals" with scenarios {
   input = as_input([auction_of([10], [bid(1, "ann", 90), bid(2, "bo", 50), bid(1, "cy", 70)])])
   with_tool(() => {
@@ -264,30 +159,6 @@ test "a screening that admits a stranger fails the run" with scenarios {
       exit_code: 1,
       stderr: "clearing: line 1: screening admitted bid 4, whose advertiser or deal isn't listed\n",
     }
-  })
-}
-
-test "probe tries each old and new price" with scenarios {
-  probes = """
-    news, position 1: old price 81 is too_high (80 holds, 81 holds, 82 holds)
-    news, position 2: old price 10 is exact (9 loses, 10 holds, 11 holds)
-    news, position 1: new price 23 is exact (22 loses, 23 holds, 24 holds)
-    news, position 2: new price 10 is exact (9 loses, 10 holds, 11 holds)
-    sport, position 1: old price 71 is too_high (70 holds, 71 holds, 72 holds)
-    sport, position 1: new price 40 is exact (39 loses, 40 holds, 41 holds)
-    games, position 1: old price 50 is exact (49 loses, 50 holds, 51 holds)
-    games, position 1: new price 25 is exact (24 loses, 25 holds, 26 holds)
-
-    """
-  totals = """
-    prices  exact  too_high  too_low  erratic
-    old         2         2        0        0
-    new         4         0        0        0
-
-    """
-  with_tool(() => {
-    expect run_command("probe examples") == CommandResult { stdout: probes + totals }
-    expect run_command("probe --totals examples") == CommandResult { stdout: totals }
   })
 }
 
@@ -334,28 +205,6 @@ test "a failed check exits with 1 when only the totals are printed too" with sce
     }
 
     expect run_command("probe --totals", input: input).exit_code == 1
-  })
-}
-
-test "compare and probe leave out refused bids, and an unchanged auction still counts"
-    with scenarios {
-  bids = [
-    bid(1, "ann", 90),
-    bid(2, "bo", 9000, quality: 99),
-    bid(3, "bo", 9000, category: "betting"),
-    bid(4, "cy", 9000, deal: "gold"),
-  ]
-
-  probes = """
-    home, position 1: old price 10 is exact (9 loses, 10 holds, 11 holds)
-    home, position 1: new price 10 is exact (9 loses, 10 holds, 11 holds)
-
-    """
-  input = as_input([auction_of([10], bids)])
-  with_tool(() => {
-    expect run_command("compare", input: input).stdout
-      .ends_with("\n1 auction: old revenue 10, new revenue 10, change 0\n")
-    expect run_command("probe", input: input).stdout.starts_with(probes)
   })
 }
 
@@ -416,11 +265,6 @@ test "a statement sorts names by code point, and counts their widths in characte
   with_tool(() => {
     expect run_command("clear --totals", input: as_input([auction])).stdout == expected
   })
-}
-
-fn run_budgeted(command: Str, budgets: Str, input: Str) -> CommandResult {
-  write_file("budgets.jsonl", budgets)
-  run_command("{command} --budgets budgets.jsonl", input: input)
 }
 
 test "clear cuts bids to what's left, until a budget is spent" with scenarios {
@@ -1043,13 +887,6 @@ fn Books.run(edit self, engine: Engine, whole: Auction) -> Auction {
   }
 
   cut
-}
-
-// Returns the rows of the table of advertisers, with one space between cells.
-fn advertiser_rows(output: Str) -> List<Text> {
-  lines = output.lines()
-  heading = lines.find_where(line => line.starts_with("advertiser")) else panic("it has a table")
-  lines[heading + 1..lines.size - 1].map(line => line.words().list().join(" "))
 }
 
 fn lines_with(output: Str, words: Str) -> List<Text> {
