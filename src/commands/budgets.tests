@@ -156,6 +156,30 @@ test "an advertiser with too little left for any floor simply loses" with scenar
   })
 }
 
+test "through a rival's budget, a losing bid can move a price in a later auction" with scenarios {
+  // Ann's losing 55 leaves bo too little for the next top floor, so he competes for her position.
+  one = auction_of([1], [bid(1, "bo", 100), bid(2, "ann", 55)], id: "one")
+  two = auction_of([60, 1], [bid(1, "bo", 100), bid(2, "ann", 50)], id: "two")
+  input = as_input([Auction { ..one, advertisers: ["bo", "ann"] }, two])
+
+  // Names match exactly, so ann has no limit.
+  budgets = budget_line("bo", 100) + budget_line("Ann", 0)
+  expected = """
+    one, position 1: bo pays 55 (bid 1 offered 100, floor 1)
+    two, position 1: empty
+    two, position 2: ann pays 45 (bid 2 offered 50, floor 1)
+    advertiser  budget  wins  spent  left
+    Ann              0     0      0     0
+    ann              -     1     45     -
+    bo             100     1     55    45
+    2 auctions: revenue 100
+
+    """
+  with_tool(() => {
+    expect run_budgeted("clear", budgets, input) == CommandResult { stdout: expected }
+  })
+}
+
 test "compare keeps two accounts, and shows what their difference causes" with scenarios {
   changes = """
     a, position 1: own_bids -50 (bid 1 at 81 -> bid 1 at 31)

@@ -84,3 +84,33 @@ test "compare and probe leave out refused bids, and an unchanged auction still c
     expect run_command("probe", input: input).stdout.starts_with(probes)
   })
 }
+
+test "each rule is named for its own changes, even one that moves no money" with scenarios {
+  input = as_input([
+    auction_of([10], [bid(1, "ann", 90, deal: "gold")], id: "a"),
+    auction_of([10], [bid(1, "ann", 90, deal: "gold"), bid(2, "bo", 60)], id: "b"),
+    auction_of([10], [bid(1, "ann", 90), bid(2, "ann", 80), bid(3, "bo", 20)], id: "c"),
+    auction_of([10], [bid(1, "ann", 50), bid(2, "bo", 100, 504)], id: "d"),
+    auction_of([10], [bid(1, "bo", 50), bid(2, "ann", 50)], id: "e"),
+  ])
+  expected = """
+    a, position 1: floors +30 (bid 1 at 10 -> bid 1 at 40)
+    b, position 1: deal_priority -21 (bid 1 at 61 -> bid 1 at 40)
+    c, position 1: own_bids -60 (bid 1 at 81 -> bid 1 at 21)
+    c, position 1: ties -1 (bid 1 at 21 -> bid 1 at 20)
+    d, position 1: rounding +50 (bid 1 at 50 -> bid 2 at 100)
+    e, position 1: ties 0 (bid 1 at 50 -> bid 2 at 50)
+    cause          changes  gained  lost  net
+    floors               1      30     0  +30
+    deal_priority        1       0    21  -21
+    own_bids             1       0    60  -60
+    rounding             1      50     0  +50
+    ties                 2       0     1   -1
+    unexplained          0       0     0    0
+    5 auctions: old revenue 252, new revenue 250, change -2
+
+    """
+  with_tool(() => {
+    expect run_command("compare", input: input) == CommandResult { stdout: expected }
+  })
+}

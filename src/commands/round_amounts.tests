@@ -103,6 +103,29 @@ test "rounding never takes a price above the bid, or above what's left" with sce
   })
 }
 
+test "a price that stops short of its multiple can spend a whole budget" with scenarios {
+  input = as_input([
+    auction_of([31], [bid(1, "bo", 38)], id: "a"),
+    auction_of([61], [bid(1, "ann", 100)], id: "b"),
+    auction_of([0], [bid(1, "ann", 100)], id: "c"),
+  ])
+  expected = """
+    a, position 1: bo pays 38 (bid 1 offered 38, floor 31)
+    b, position 1: ann pays 64 (bid 1 offered 100, cut to 64, floor 61)
+    c, position 1: empty
+    c, bid 1: refused, no_budget
+    advertiser  budget  wins  spent  left
+    ann             64     1     64     0
+    bo               -     1     38     -
+    3 auctions: revenue 102
+
+    """
+  with_tool(() => {
+    expect run_budgeted("clear --round-to 10", budget_line("ann", 64), input)
+      == CommandResult { stdout: expected }
+  })
+}
+
 test "compare puts rounding up down to billing" with scenarios {
   expected = """
     news, position 1: ties -1 (bid 1 at 64 -> bid 1 at 63)
