@@ -1,4 +1,4 @@
-// The command line. Auctions are read and answered one at a time, so a file can be of any length.
+// Runs the commands. Auctions are read and answered one at a time, so a file can be of any length.
 import cli
 import io
 import json
@@ -9,42 +9,11 @@ import ./attribution
 import ./auction { Auction, Repeat, has_no_repeats, parse }
 import ./billing { Multiple }
 import ./clearing
+import ./command_line { Batch, Command, RunOptions }
 import ./made_up
 import ./old_module { OldModule }
 import ./probing { Engine, Finding }
 import ./report
-
-// Prices ad auctions. FILE has an auction in JSON on each line, and is standard input if left out.
-type Command =
-  // print made-up auctions
-  | generate(Batch)
-  // print each position's winner and price under the new rules
-  | clear(Review, Rounding)
-  // attribute each change from the old prices to a rule, and total them
-  | compare(Review, Rounding)
-  // bid one unit either side of each old and new price
-  | probe(Review)
-
-data Batch {
-  count: Size = 1000,  // make N auctions
-  seed: Int = 1,       // the same seed gives the same auctions
-}
-
-data Review {
-  file: cli.FileOrDash?,
-  // hold advertisers to the budgets in PATH, one in JSON on each line
-  budgets: cli.File?,
-  totals: Bool,  // print only the totals
-}
-
-data Rounding {
-  round_to: Multiple?,  // round each new price up to a multiple of N, but never above its bid
-}
-
-Command is cli.Cli
-Batch is cli.Cli
-Review is cli.Cli { file as "FILE" }
-Rounding is cli.Cli
 
 table Exit     | code: u8 {
   check_failed | 1
@@ -70,9 +39,9 @@ fn main() -> u8 {
 fn run(command: Command) {
   match command {
     :generate(batch) => generate(batch)
-    :clear(review, rounding) => clear(review, rounding.round_to)
-    :compare(review, rounding) => compare(review, rounding.round_to)
-    :probe(review) => probe(review)
+    :clear(options, billing_options) => clear(options, billing_options.round_to)
+    :compare(options, billing_options) => compare(options, billing_options.round_to)
+    :probe(options) => probe(options)
   }
 }
 
@@ -82,11 +51,11 @@ fn generate(batch: Batch) {
   }
 }
 
-fn clear(review: Review, round_to: Multiple?) {
-  has_budgets = review.budgets is not none
-  has_statement = has_budgets or review.totals
-  var account = opening_account(review.budgets)
-  each_auction(review, auction => {
+fn clear(options: RunOptions, round_to: Multiple?) {
+  has_budgets = options.budgets is not none
+  has_statement = has_budgets or options.totals
+  var account = opening_account(options.budgets)
+  each_auction(options, auction => {
     var screened = admission.screen(auction)
     if has_budgets {
       screened.entries = account.cut_entries(auction, screened.entries)
@@ -95,17 +64,17 @@ fn clear(review: Review, round_to: Multiple?) {
 
     awards = billing.round_up(clearing.clear(auction.positions, screened.entries), round_to)
     if has_statement { account.charge(auction, clearing.sales_of(awards)) }
-    if not review.totals { print(report.awards(auction, awards, screened.refusals)) }
+    if not options.totals { print(report.awards(auction, awards, screened.refusals)) }
   })
 
   if has_statement { print(report.statement(account)) }
 }
 
-fn compare(review: Review, round_to: Multiple?) {
-  has_budgets = review.budgets is not none
-  var old_account = opening_account(review.budgets), new_account = copy old_account
+fn compare(options: RunOptions, round_to: Multiple?) {
+  has_budgets = options.budgets is not none
+  var old_account = opening_account(options.budgets), new_account = copy old_account
   var totals = attribution.Totals.new()
-  each_auction(review, auction => {
+  each_auction(options, auction => {
     entries = admission.screen(auction).entries
     comparison = attribution.compare(
       auction.positions,
@@ -121,7 +90,7 @@ fn compare(review: Review, round_to: Multiple?) {
     }
 
     totals.add(comparison)
-    if not review.totals {
+    if not options.totals {
       print(comparison.changes.map(change => report.change(auction, change)).join(""))
     }
   })
@@ -134,11 +103,11 @@ fn compare(review: Review, round_to: Multiple?) {
   }
 }
 
-fn probe(review: Review) {
-  has_budgets = review.budgets is not none
-  var by_engine = List.filled(Engine.all.size, opening_account(review.budgets))
+fn probe(options: RunOptions) {
+  has_budgets = options.budgets is not none
+  var by_engine = List.filled(Engine.all.size, opening_account(options.budgets))
   var totals = probing.Totals.new()
-  each_auction(review, auction => {
+  each_auction(options, auction => {
     var text = ""
     for engine in Engine.all {
       edit account = by_engine[Int(engine)]
@@ -151,7 +120,7 @@ fn probe(review: Review) {
       if has_budgets { account.charge(auction, probed.sales) }
       for result in probed.probes {
         totals.add(engine, result.finding())
-        if not review.totals { text.add(report.probe(auction, engine, result)) }
+        if not options.totals { text.add(report.probe(auction, engine, result)) }
       }
     }
 
@@ -186,9 +155,12 @@ fn opening_account(budgets: cli.File?) -> Account {
   account
 }
 
-fn each_auction(review: Review, handle: fn(Auction) fails Failure | WronglyAdmitted | Unpayable) {
+fn each_auction(
+  options: RunOptions,
+  handle: fn(Auction) fails Failure | WronglyAdmitted | Unpayable,
+) {
   var number = 0, has_done_auction = false
-  io.reader_or_stdin(review.file?.path()).each_line(line => {
+  io.reader_or_stdin(options.file?.path()).each_line(line => {
     number += 1
     if line.trim().is_empty() { return }
     handle(parse(line))
@@ -213,7 +185,7 @@ fn each_auction(review: Review, handle: fn(Auction) fails Failure | WronglyAdmit
     }
 
     // Going on from here in another run would let each advertiser spend its budget again.
-    if stop.exit is :bad_input and review.budgets is not none and has_done_auction {
+    if stop.exit is :bad_input and options.budgets is not none and has_done_auction {
       stop.message.add(
         " (budgets start afresh on each run, so discard this output and rerun the whole input)"
       )
