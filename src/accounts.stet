@@ -14,6 +14,12 @@ pub fn Balance.left(self) -> Money? { @budget.map(budget => Money(budget - @spen
 // A sale that names none of its auction's bids, or costs more than its advertiser has left.
 pub data Unpayable { sale: Sale }
 
+pub Unpayable is Shown {
+  fn text(self) -> LogLine {
+    "bid {@sale.bid} was sold at {@sale.price}, which no budget covers"
+  }
+}
+
 pub type Account {
   pub readonly auctions: Int = 0,
   pub readonly revenue: i128 = 0,

@@ -21,6 +21,12 @@ pub data Screened { entries: List<Entry>, refusals: List<Refusal> }
 // The old module admitted a bid whose advertiser or deal the auction doesn't list.
 pub data WronglyAdmitted { bid: Int }
 
+pub WronglyAdmitted is Shown {
+  fn text(self) -> LogLine {
+    "screening admitted bid {@bid}, whose advertiser or deal isn't listed"
+  }
+}
+
 pub fn screen(auction: Auction) -> Screened {
   // The old module judges this very auction, and the result is just what its verdicts give.
   claim before OldModule.screen(asked) { asked == auction }
