@@ -1,5 +1,4 @@
 // Reads the budgets and the auctions, each of which is a line of JSON.
-import cli
 import io
 import json
 import system
@@ -8,12 +7,13 @@ import ./admission { WronglyAdmitted }
 import ./auction { Auction, Repeat, parse }
 import ./command_line { RunOptions }
 import ./failure { Failure }
+import ./ledger { Ledger }
 
-pub fn opening_account(budgets: cli.File?) -> Account {
+pub fn opening_ledger(options: RunOptions) -> Ledger {
+  file = options.budgets else return :unkept
   var account = Account.new()
-  file = budgets else return account
   each_line(file.path(), "{file}: line", line => account.add_budget(line))
-  account
+  :budgeted(account)
 }
 
 // Auctions are read and handled one at a time, so a file can be of any length.

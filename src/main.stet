@@ -44,72 +44,52 @@ fn generate(batch: Batch) {
 }
 
 fn clear(options: RunOptions, round_to: Multiple?) {
-  has_budgets = options.budgets is not none
-  has_statement = has_budgets or options.totals
-  var account = input.opening_account(options.budgets)
+  var ledger = input.opening_ledger(options)
+  if options.totals { ledger = ledger.with_statement() }
   input.each_auction(options, auction => {
-    var screened = admission.screen(auction)
-    if has_budgets {
-      screened.entries = account.cut_entries(auction, screened.entries)
-      screened.refusals = account.refusals(auction, screened.refusals)
-    }
-
+    screened = ledger.cut_screened(auction, admission.screen(auction))
     awards = billing.round_up(clearing.clear(auction.positions, screened.entries), round_to)
-    if has_statement { account.charge(auction, clearing.sales_of(awards)) }
+    ledger.charge(auction, clearing.sales_of(awards))
     if not options.totals { print(report.awards(auction, awards, screened.refusals)) }
   })
 
-  if has_statement { print(report.statement(account)) }
+  if ledger.account() is some(account) { print(report.statement(account)) }
 }
 
 fn compare(options: RunOptions, round_to: Multiple?) {
-  has_budgets = options.budgets is not none
-  var old_account = input.opening_account(options.budgets), new_account = copy old_account
+  var old_ledger = input.opening_ledger(options), new_ledger = copy old_ledger
   var totals = attribution.Totals.new()
   input.each_auction(options, auction => {
     entries = admission.screen(auction).entries
     comparison = attribution.compare(
       auction.positions,
-      old_account.cut_entries(auction, entries),
-      new_account.cut_entries(auction, entries),
-      if has_budgets { OldModule.run(old_account.cut(auction)) } else { OldModule.run(auction) },
+      old_ledger.cut_entries(auction, entries),
+      new_ledger.cut_entries(auction, entries),
+      old_ledger.run_cut(auction, cut => OldModule.run(cut)),
       round_to,
     )
 
-    if has_budgets {
-      old_account.charge(auction, comparison.old_sales)
-      new_account.charge(auction, comparison.new_sales)
-    }
-
+    old_ledger.charge(auction, comparison.old_sales)
+    new_ledger.charge(auction, comparison.new_sales)
     totals.add(comparison)
-    if not options.totals {
-      print(comparison.changes.map(change => report.change(auction, change)).join(""))
-    }
+    if not options.totals { print(report.changes(auction, comparison.changes)) }
   })
 
-  print(report.cause_table(totals, has_budgets, round_to is not none))
-  if has_budgets { print(report.spending_table(old_account, new_account)) }
-  print(report.revenue_change(totals))
+  print(report.comparison_totals(totals, old_ledger, new_ledger, round_to is not none))
   if totals.tally(:unexplained).changes > 0 {
     fail Failure { exit: :check_failed, message: "no rule explains some of the changes" }
   }
 }
 
 fn probe(options: RunOptions) {
-  has_budgets = options.budgets is not none
-  var by_engine = List.filled(Engine.all.size, input.opening_account(options.budgets))
+  var ledgers = List.filled(Engine.all.size, input.opening_ledger(options))
   var totals = probing.Totals.new()
   input.each_auction(options, auction => {
     var text = ""
     for engine in Engine.all {
-      edit account = by_engine[Int(engine)]
-      probed = if has_budgets {
-        probing.probe(engine, account.cut(auction))
-      } else {
-        probing.probe(engine, auction)
-      }
-
-      if has_budgets { account.charge(auction, probed.sales) }
+      edit ledger = ledgers[Int(engine)]
+      probed = ledger.run_cut(auction, cut => probing.probe(engine, cut))
+      ledger.charge(auction, probed.sales)
       for result in probed.probes {
         totals.add(engine, result.finding())
         if not options.totals { text.add(report.probe(auction, engine, result)) }

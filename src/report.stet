@@ -6,6 +6,7 @@ import ./admission { Reason, Refusal }
 import ./attribution { Cause, Change }
 import ./auction { Auction, Money, Sale }
 import ./clearing { Award }
+import ./ledger { Ledger }
 import ./probing { Engine, Finding, Probe }
 
 pub fn awards(auction: Auction, outcome: [Award?], refusals: [Refusal]) -> Text {
@@ -74,7 +75,11 @@ fn advertiser_table(rows: [List<Text>]) -> Text {
   text
 }
 
-pub fn change(auction: Auction, step: Change) -> Text {
+pub fn changes(auction: Auction, steps: [Change]) -> Text {
+  steps.map(step => change(auction, step)).join("")
+}
+
+fn change(auction: Auction, step: Change) -> Text {
   from_to = "{describe_sale(step.before)} -> {describe_sale(step.after)}"
   position_line(
     auction,
@@ -87,7 +92,21 @@ fn describe_sale(sale: Sale?) -> Text {
   if sale is some(sold) { "bid {sold.bid} at {sold.price}" } else { "empty" }
 }
 
-pub fn cause_table(totals: attribution.Totals, has_budgets: Bool, has_billing: Bool) -> Text {
+pub fn comparison_totals(
+  totals: attribution.Totals,
+  old_ledger: Ledger,
+  new_ledger: Ledger,
+  has_billing: Bool,
+) -> Text {
+  var text = cause_table(totals, old_ledger is :budgeted(_), has_billing)
+  if old_ledger is :budgeted(old_account) and new_ledger is :budgeted(new_account) {
+    text.add(spending_table(old_account, new_account))
+  }
+
+  text + revenue_change(totals)
+}
+
+fn cause_table(totals: attribution.Totals, has_budgets: Bool, has_billing: Bool) -> Text {
   var rows: List<List<Text>> = [["cause", "changes", "gained", "lost", "net"]]
   for cause in attribution.causes {
     if cause == :budgets and not has_budgets { continue }
@@ -105,7 +124,7 @@ pub fn cause_table(totals: attribution.Totals, has_budgets: Bool, has_billing: B
   unicode.format_table(rows, [:left, :right, :right, :right, :right])
 }
 
-pub fn spending_table(old_account: Account, new_account: Account) -> Text {
+fn spending_table(old_account: Account, new_account: Account) -> Text {
   names = Set.of(old_account.balances.keys() + new_account.balances.keys())
   var rows: List<List<Text>> = [["advertiser", "budget", "old", "new", "change"]]
   for name in names.keys().sorted() {
@@ -123,7 +142,7 @@ pub fn spending_table(old_account: Account, new_account: Account) -> Text {
   advertiser_table(rows)
 }
 
-pub fn revenue_change(totals: attribution.Totals) -> Text {
+fn revenue_change(totals: attribution.Totals) -> Text {
   "{totals.auctions.with_noun("auction", "auctions")}: old revenue {totals.old_revenue},"
     + " new revenue {totals.new_revenue}, change {signed(totals.new_revenue - totals.old_revenue)}\n"
 }
