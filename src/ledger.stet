@@ -2,7 +2,7 @@
 // here that a run without them skips the work of cutting and charging.
 import ./accounts { Account }
 import ./admission { Entry, Screened }
-import ./auction { Auction, Sale }
+import ./auction { Auction, Sale, has_no_repeats }
 
 pub type Ledger =
   | budgeted(Account)   // There's a budgets file, even if it's empty.
@@ -24,6 +24,9 @@ pub fn Ledger.account(self) -> read Account? {
 // Runs the auction with its bids cut. This is for code that screens the bids itself, as the old
 // module and the probes do. It takes a closure so that an auction with no budgets isn't copied.
 pub fn Ledger.run_cut<T: Owned, E>(self, auction: Auction, run: fn(Auction) -> T fails E) -> T {
+  // A probe needs this of what it's given, and cutting keeps it true.
+  proved require has_no_repeats(auction)
+
   if self is :budgeted(account) { run(account.cut(auction)) } else { run(auction) }
 }
 
