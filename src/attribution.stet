@@ -20,6 +20,7 @@ pub data Change { position: Size, cause: Cause, before: Sale?, after: Sale? }
 
 pub fn Change.amount(self) -> Int { paid(@after) - paid(@before) }
 
+// While `compare` builds this a step at a time, the new sales are those of its latest step.
 pub type Comparison {
   pub readonly old_sales: List<Sale?>,
   pub readonly new_sales: List<Sale?>,
@@ -59,6 +60,15 @@ spec fn lists(changes: [Change], cause: Cause, before: [Sale?], after: [Sale?]) 
   }
 }
 
+// Whether the later list still has the cause's changes as the earlier one did.
+spec fn keeps(earlier: [Change], later: [Change], cause: Cause) -> Bool {
+  every before: List<Sale?> {
+    every after: List<Sale?> {
+      if lists(earlier, cause, before, after) { lists(later, cause, before, after) }
+    }
+  }
+}
+
 // Whether each of the first `count` rules is the cause of just the changes at its own step.
 spec fn are_attributed(
   changes: [Change],
@@ -78,10 +88,10 @@ spec fn are_attributed(
   }
 }
 
-// `entries` are cut by the old account, and `new_entries` by the new one.
+// `old_entries` are the bids as the old account cuts them, and `new_entries` as the new one does.
 pub fn compare(
   positions: [Position],
-  entries: [Entry],
+  old_entries: [Entry],
   new_entries: [Entry],
   old_sales: [Sale?],
   round_to: Multiple?,
@@ -92,13 +102,13 @@ pub fn compare(
     == clearing.sales_of(billing.round_up(clearing.clear(positions, new_entries), round_to))
 
   // A rule gets just the changes that come of switching it, once those above it are switched.
-  claim are_attributed(result.changes, Rule.all.size, positions, entries)
+  claim are_attributed(result.changes, Rule.all.size, positions, old_entries)
 
   // Budgets get just the changes that come of switching accounts, once every rule is new.
   claim lists(
     result.changes,
     :budgets,
-    clearing.sales(positions, entries),
+    clearing.sales(positions, old_entries),
     clearing.sales(positions, new_entries),
   )
 
@@ -106,52 +116,75 @@ pub fn compare(
   claim lists(result.changes, :billing, clearing.sales(positions, new_entries), result.new_sales)
 
   // A change is unexplained just where the old module departs from the old rules.
-  claim if entries.all_distinct(entry => entry.bid) {
-    lists(result.changes, :unexplained, old_sales, replay.run(positions, entries, []))
+  claim if old_entries.all_distinct(entry => entry.bid) {
+    lists(result.changes, :unexplained, old_sales, replay.run(positions, old_entries, []))
   }
 
-  var changes = List<Change>(), sales = replay.run(positions, entries, [])
-  spec start = sales
-  changes += differences(:unexplained, old_sales, sales)
-  for step, rule in Rule.all {
-    invariant sales == replay.run(positions, entries, Rule.all[..step])
-    invariant lists(changes, :unexplained, old_sales, start)
-    invariant every change in changes {
-      if change.cause is :rule(earlier) { Int(earlier) < step }
+  var comparison = Comparison { old_sales, new_sales: old_sales, changes: [] }
+  comparison.step(:unexplained, replay.run(positions, old_entries, []))
+  comparison.switch_rules(positions, old_entries)
+  var awards = clearing.clear(positions, old_entries)
+  comparison.step(:unexplained, clearing.sales_of(awards))
+
+  // This saves clearing the same bids twice, which every auction would do if there were no budgets.
+  if new_entries != old_entries { awards = clearing.clear(positions, new_entries) }
+  comparison.step(:budgets, clearing.sales_of(awards))
+  comparison.step(:billing, clearing.sales_of(billing.round_up(awards, round_to)))
+  comparison.sort_by_position()
+  comparison
+}
+
+// Goes from the replay with every rule old to the replay with every rule new.
+fn Comparison.switch_rules(edit self, positions: [Position], entries: [Entry]) {
+  proved require @new_sales == replay.run(positions, entries, [])
+  proved require every change in @changes { change.cause == :unexplained }
+  claim @old_sales == old @old_sales
+  claim @new_sales == replay.run(positions, entries, Rule.all)
+  claim are_attributed(@changes, Rule.all.size, positions, entries)
+  claim keeps(old @changes, @changes, :unexplained)
+  claim every change in @changes { change.cause is :unexplained | :rule(_) }
+
+  for switched, rule in Rule.all {
+    invariant @old_sales == old @old_sales
+    invariant @new_sales == replay.run(positions, entries, Rule.all[..switched])
+    invariant are_attributed(@changes, switched, positions, entries)
+    invariant keeps(old @changes, @changes, :unexplained)
+    invariant every change in @changes {
+      change.cause == :unexplained or (change.cause is :rule(earlier) and Int(earlier) < switched)
     }
 
-    invariant are_attributed(changes, step, positions, entries)
+    @step(:rule(rule), replay.run(positions, entries, Rule.all[..switched + 1]))
+  }
+}
 
-    switched = replay.run(positions, entries, Rule.all[..step + 1])
-    proof causes_stay_apart(changes, differences(:rule(rule), sales, switched))
-    changes += differences(:rule(rule), sales, switched)
-    sales = switched
+// Moves on to the next sales, and puts whatever that changes down to the cause.
+fn Comparison.step(edit self, cause: Cause, take sales: List<Sale?>) {
+  require sales.size == @new_sales.size
+  claim @old_sales == old @old_sales and @new_sales == sales
+  claim every change in @changes { change.cause == cause or (old @changes).has(change) }
+
+  // The first step for a cause gives all of its changes.
+  claim if (old @changes).all(change => change.cause != cause) {
+    lists(@changes, cause, old @new_sales, sales)
   }
 
-  awards = clearing.clear(positions, entries)
-  cleared = clearing.sales_of(awards)
-  prove replay.are_all(Rule.all)
-  proof causes_stay_apart(changes, differences(:unexplained, sales, cleared))
-  changes += differences(:unexplained, sales, cleared)
-  new_awards = if new_entries == entries { awards } else { clearing.clear(positions, new_entries) }
-  unrounded = clearing.sales_of(new_awards)
-  proof causes_stay_apart(changes, differences(:budgets, cleared, unrounded))
-  changes += differences(:budgets, cleared, unrounded)
-  prove are_attributed(changes, Rule.all.size, positions, entries)
-  prove lists(changes, :budgets, cleared, unrounded)
-  prove if entries.all_distinct(entry => entry.bid) {
-    lists(changes, :unexplained, old_sales, start)
+  claim every other: Cause {
+    if other != cause or sales == old @new_sales { keeps(old @changes, @changes, other) }
   }
 
-  prove every change in changes { change.cause != :billing }
-  new_sales = clearing.sales_of(billing.round_up(new_awards, round_to))
-  proof causes_stay_apart(changes, differences(:billing, unrounded, new_sales))
-  changes += differences(:billing, unrounded, new_sales)
-  prove are_attributed(changes, Rule.all.size, positions, entries)
-  spec unsorted = changes
-  changes.sort_by(change => change.position)
-  proof order_is_ignored(unsorted, changes)
-  Comparison { old_sales, new_sales, changes }
+  added = differences(cause, @new_sales, sales)
+  proof causes_stay_apart(@changes, added)
+  @changes += added
+  @new_sales = sales
+}
+
+// The sort is stable, so a position's changes stay in the order of their steps.
+fn Comparison.sort_by_position(edit self) {
+  claim @old_sales == old @old_sales and @new_sales == old @new_sales
+  claim every cause: Cause { keeps(old @changes, @changes, cause) }
+
+  @changes.sort_by(change => change.position)
+  proof sorting_keeps_causes(old @changes, @changes)
 }
 
 // Adding changes of other causes leaves a cause's own as they were.
@@ -170,15 +203,9 @@ proof fn causes_stay_apart(first: [Change], second: [Change]) {
 }
 
 // So does sorting them.
-proof fn order_is_ignored(changes: [Change], sorted: [Change]) {
+proof fn sorting_keeps_causes(changes: [Change], sorted: [Change]) {
   require is_permutation(changes, sorted)
-  claim every cause: Cause {
-    every before: List<Sale?> {
-      every after: List<Sale?> {
-        if lists(changes, cause, before, after) { lists(sorted, cause, before, after) }
-      }
-    }
-  }
+  claim every cause: Cause { keeps(changes, sorted, cause) }
 }
 
 fn differences(cause: Cause, before: [Sale?], after: [Sale?]) -> List<Change> {
