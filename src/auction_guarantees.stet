@@ -20,26 +20,7 @@ spec fn floor_of(bid: Bid, auction: Auction, position: Int) -> Int? {
 }
 
 // A winner is an admitted bid of the auction, and pays between its floor and its amount as the
-// auction gives them.
-pub proof fn winner_pays_within_its_bid(
-  auction: Auction,
-  admitted: [Int],
-  entries: [Entry],
-  at: Size,
-  won: Award,
-) {
-  require has_no_repeats(auction), are_entries(entries, auction, admitted)
-  require at < auction.positions.size, clear(auction.positions, entries)[at] == won
-  claim any bid in auction.bids {
-    bid.id == won.winner.bid
-      and admitted.has(bid.id)
-      and won.price <= bid.amount
-      and floor_of(bid, auction, at) is some(floor)
-      and floor <= won.price
-  }
-}
-
-// So does a winner whose price has been rounded up.
+// auction gives them. With no `round_to`, this is about the prices as they're cleared.
 pub proof fn winner_is_billed_within_its_bid(
   auction: Auction,
   admitted: [Int],
@@ -125,19 +106,9 @@ pub proof fn refused_bids_are_ignored(
   guarantees.order_is_ignored(auction.positions, entries, other_entries)
 }
 
-// Whatever the new rules sell in an auction that an account has cut, that account can pay for. So
-// it's the cut that keeps the new prices within budgets, and `Account.charge` never refuses them.
-pub proof fn new_prices_are_within_budgets(
-  account: Account,
-  auction: Auction,
-  admitted: [Int],
-  entries: [Entry],
-) {
-  require has_no_repeats(auction), are_entries(entries, account.cut(auction), admitted)
-  claim can_pay(account, auction, clearing.sales(auction.positions, entries))
-}
-
-// The same goes for the prices as they're billed, whatever they're rounded up to.
+// Whatever the new rules sell in an auction that an account has cut, that account can pay for, with
+// any `round_to` or none. So it's the cut that keeps the new prices within budgets, and
+// `Account.charge` never refuses them.
 pub proof fn rounded_prices_are_within_budgets(
   account: Account,
   auction: Auction,
