@@ -8,7 +8,7 @@ import ./admission { Entry, are_entries, stands_for }
 import ./auction { Auction, Bid, Money, Sale, has_no_repeats }
 import ./billing { Multiple }
 import ./clearing { Award, clear }
-import ./guarantees { has_unique_ids }
+import ./guarantees { has_no_clashing_ids }
 
 pub spec fn differ_only_in_bids(a: Auction, b: Auction) -> Bool {
   a.positions == b.positions and a.advertisers == b.advertisers and a.deals == b.deals
@@ -55,7 +55,7 @@ pub proof fn order_of_bids_is_ignored(
   claim clear(auction.positions, entries) == clear(shuffled.positions, shuffled_entries)
 
   // With no repeats, just one entry can stand for a bid, so both runs have the same entries.
-  ids_are_unique(auction, admitted, entries)
+  ids_do_not_clash(auction, admitted, entries)
   guarantees.order_is_ignored(auction.positions, entries, shuffled_entries)
 }
 
@@ -207,7 +207,7 @@ pub proof fn rebid_holds_from_the_price_up(
         rebid_changes_one_entry(
           auction, admitted, entries, winner, won.winner, amount, changed, changed_entries,
         )
-        ids_are_unique(auction, admitted, entries)
+        ids_do_not_clash(auction, admitted, entries)
         guarantees.price_is_the_least_that_holds(
           auction.positions, entries, at, won, rebid, changed_entries,
         )
@@ -242,7 +242,7 @@ proof fn rebid_changes_one_entry(
 }
 
 // `guarantees` asks this of the entries in each of its rules.
-proof fn ids_are_unique(auction: Auction, admitted: [Int], entries: [Entry]) {
+proof fn ids_do_not_clash(auction: Auction, admitted: [Int], entries: [Entry]) {
   require has_no_repeats(auction), are_entries(entries, auction, admitted)
-  claim has_unique_ids(entries)
+  claim has_no_clashing_ids(entries)
 }

@@ -4,8 +4,12 @@ import ./auction { Money, Position }
 import ./clearing { Award, clear }
 import ./rules { is_outcome, is_right }
 
-// auction_guarantees.stet shows this of the entries of any auction that `auction.parse` accepts.
-pub spec fn has_unique_ids(entries: [Entry]) -> Bool {
+// Whether no two different entries share a bid. This asks less than `all_distinct`, which the other
+// modules use, since it lets one entry be listed twice. The rules here need no more, and no more
+// follows from `admission.are_entries`, which is all that auction_guarantees.stet knows of entries.
+pub spec fn has_no_clashing_ids(entries: [Entry]) -> Bool {
+  claim if entries.all_distinct(entry => entry.bid) { result }
+
   every a in entries {
     every b in entries {
       if a.bid == b.bid { a == b }
@@ -19,7 +23,7 @@ pub spec fn has_won(entry: Entry, awards: [Award?]) -> Bool {
 
 // The order of the bids changes no winner and no price.
 pub proof fn order_is_ignored(positions: [Position], entries: [Entry], shuffled: [Entry]) {
-  require has_unique_ids(entries)
+  require has_no_clashing_ids(entries)
   require every entry in entries { shuffled.has(entry) }
   require every entry in shuffled { entries.has(entry) }
   claim clear(positions, entries) == clear(positions, shuffled)
@@ -40,7 +44,7 @@ pub proof fn own_losing_bids_are_ignored(
   advertiser: Size,
   at: Size,
 ) {
-  require has_unique_ids(entries), at < positions.size
+  require has_no_clashing_ids(entries), at < positions.size
   require every entry in kept { entries.has(entry) }
   require every entry in entries {
     kept.has(entry)
@@ -70,7 +74,7 @@ pub proof fn price_is_the_least_that_holds(
   rebid: Entry,
   changed: [Entry],
 ) {
-  require has_unique_ids(entries), at < positions.size, clear(positions, entries)[at] == won
+  require has_no_clashing_ids(entries), at < positions.size, clear(positions, entries)[at] == won
   require rebid == Entry { ..won.winner, amount: rebid.amount }, changed.has(rebid)
   require every entry in changed {
     entry == rebid or (entries.has(entry) and entry.advertiser != rebid.advertiser)
@@ -112,7 +116,7 @@ proof fn same_winners(
   count: Int,
 ) {
   require is_outcome(awards, positions, entries), is_outcome(other_awards, positions, other_entries)
-  require has_unique_ids(entries), 0 <= count <= positions.size
+  require has_no_clashing_ids(entries), 0 <= count <= positions.size
   require every at in 0..count {
     if awards[at] is some(won) { other_entries.has(won.winner) }
   }
