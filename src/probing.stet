@@ -122,8 +122,7 @@ pub fn probe(engine: Engine, auction: Auction) -> Probed {
     }
 
     Sale { bid, price } = sale else continue
-    winner = auction.bids.first_where(offer => offer.id == bid)
-      else panic("a sale names one of its auction's bids")
+    winner = auction.bid(bid) else panic("a sale names one of its auction's bids")
 
     probes.push(Probe {
       position,
