@@ -56,7 +56,7 @@ pub proof fn order_of_bids_is_ignored(
 
   // With no repeats, just one entry can stand for a bid, so both runs have the same entries.
   ids_do_not_clash(auction, admitted, entries)
-  guarantees.order_is_ignored(auction.positions, entries, shuffled_entries)
+  guarantees.order_of_entries_is_ignored(auction.positions, entries, shuffled_entries)
 }
 
 // Withdrawing any of an advertiser's losing bids from an auction changes no winner, and leaves that
@@ -103,7 +103,7 @@ pub proof fn refused_bids_are_ignored(
   require every bid in other.bids { auction.bids.has(bid) or not admitted.has(bid.id) }
   claim clear(auction.positions, entries) == clear(other.positions, other_entries)
 
-  guarantees.order_is_ignored(auction.positions, entries, other_entries)
+  guarantees.order_of_entries_is_ignored(auction.positions, entries, other_entries)
 }
 
 // Whatever the new rules sell in an auction that an account has cut, that account can pay for, with

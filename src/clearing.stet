@@ -1,7 +1,7 @@
 // The new ranking and pricing. All of its arithmetic is exact.
 import ./admission { Entry }
 import ./auction { Money, Position, Sale }
-import ./rules
+import ./clearing_spec
 
 pub data Award { winner: Entry, price: Money }
 
@@ -21,33 +21,35 @@ pub fn sales_of(awards: [Award?]) -> List<Sale?> {
 // Sells the positions from the best down. An advertiser that wins one takes no part in the rest.
 pub fn clear(positions: [Position], entries: [Entry]) -> List<Award?> {
   claim never panics
-  claim rules.is_outcome(result, positions, entries)
+  claim clearing_spec.is_outcome(result, positions, entries)
 
   // No winner pays more than its bid, or less than its floor.
   claim every at, award in result {
     if award is some(won) {
-      rules.floor_of(won.winner, positions[at]) <= won.price <= won.winner.amount
+      clearing_spec.floor_of(won.winner, positions[at]) <= won.price <= won.winner.amount
     }
   }
 
   // No advertiser pays for two positions.
   claim every at, award in result {
-    if award is some(won) { rules.is_unplaced(won.winner.advertiser, result[..at]) }
+    if award is some(won) {
+      clearing_spec.is_unplaced(won.winner.advertiser, result[..at])
+    }
   }
 
   var awards = List<Award?>(), remaining = copy entries
   for at, position in positions {
-    invariant rules.is_outcome(awards, positions[..at], entries)
+    invariant clearing_spec.is_outcome(awards, positions[..at], entries)
     invariant every entry in remaining {
-      entries.has(entry) and rules.is_unplaced(entry.advertiser, awards)
+      entries.has(entry) and clearing_spec.is_unplaced(entry.advertiser, awards)
     }
 
     invariant every entry in entries {
-      if rules.is_unplaced(entry.advertiser, awards) { remaining.has(entry) }
+      if clearing_spec.is_unplaced(entry.advertiser, awards) { remaining.has(entry) }
     }
 
     award = sell(position, remaining)
-    prove rules.is_right(award, position, entries, awards)
+    prove clearing_spec.is_right(award, position, entries, awards)
     if award is some(won) {
       remaining.retain(entry => entry.advertiser != won.winner.advertiser)
     }
@@ -59,7 +61,7 @@ pub fn clear(positions: [Position], entries: [Entry]) -> List<Award?> {
 }
 
 fn sell(position: Position, entries: [Entry]) -> Award? {
-  claim rules.is_right(result, position, entries, [])
+  claim clearing_spec.is_right(result, position, entries, [])
   claim if result is some(won) { won.price <= won.winner.amount }
 
   contenders = entries.filter(entry => entry.amount >= floor_for(entry, position))
@@ -75,7 +77,8 @@ pub fn floor_for(entry: Entry, position: Position) -> Money { entry.deal_floor e
 fn best(entries: [Entry]) -> Entry? {
   claim (result is none) == entries.is_empty()
   claim if result is some(top) {
-    entries.has(top) and every entry in entries { not rules.beats(entry, entry.amount, top) }
+    entries.has(top)
+      and every entry in entries { not clearing_spec.beats(entry, entry.amount, top) }
   }
 
   var leader = try entries.first()
@@ -101,8 +104,8 @@ fn wins_tie(a: Entry, b: Entry) -> Bool {
 // Returns the least that the winner could have bid and still come before the rival.
 fn least_to_outrank(winner: Entry, rival: Entry) -> Money {
   require outranks(winner, rival)
-  claim result <= winner.amount and rules.beats(winner, result, rival)
-  claim result == 0 or not rules.beats(winner, result - 1, rival)
+  claim result <= winner.amount and clearing_spec.beats(winner, result, rival)
+  claim result == 0 or not clearing_spec.beats(winner, result - 1, rival)
 
   if winner.priority > rival.priority { return 0 }
   needed_score = if wins_tie(winner, rival) { score(rival) } else { score(rival) + 1 }

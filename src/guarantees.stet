@@ -2,7 +2,7 @@
 import ./admission { Entry }
 import ./auction { Money, Position }
 import ./clearing { Award, clear }
-import ./rules { is_outcome, is_right }
+import ./clearing_spec { is_outcome, is_right }
 
 // Whether no two different entries share a bid. This asks less than `all_distinct`, which the other
 // modules use, since it lets one entry be listed twice. The rules here need no more, and no more
@@ -22,7 +22,11 @@ pub spec fn has_won(entry: Entry, awards: [Award?]) -> Bool {
 }
 
 // The order of the bids changes no winner and no price.
-pub proof fn order_is_ignored(positions: [Position], entries: [Entry], shuffled: [Entry]) {
+pub proof fn order_of_entries_is_ignored(
+  positions: [Position],
+  entries: [Entry],
+  shuffled: [Entry],
+) {
   require has_no_clashing_ids(entries)
   require every entry in entries { shuffled.has(entry) }
   require every entry in shuffled { entries.has(entry) }
@@ -95,14 +99,14 @@ pub proof fn price_is_the_least_that_holds(
   same_unplaced(first, second, turn)
   prove is_right(first[turn], positions[turn], entries, first[..turn])
   prove is_right(second[turn], positions[turn], changed, second[..turn])
-  prove rules.is_unplaced(winner.advertiser, first[..turn])
+  prove clearing_spec.is_unplaced(winner.advertiser, first[..turn])
   if turn < at {
     // Only a larger amount can win a better position.
     prove second[turn]?.winner == rebid
     prove rebid.amount > winner.amount
   } else {
     prove (second[at]?.winner == rebid)
-      == rules.is_enough(winner, rebid.amount, positions[at], entries, first[..at])
+      == clearing_spec.is_enough(winner, rebid.amount, positions[at], entries, first[..at])
   }
 }
 
@@ -141,7 +145,7 @@ proof fn same_unplaced(awards: [Award?], other_awards: [Award?], count: Int) {
   require 0 <= count <= awards.size, count <= other_awards.size
   require every at in 0..count { awards[at]?.winner == other_awards[at]?.winner }
   claim every advertiser: Size {
-    rules.is_unplaced(advertiser, awards[..count])
-      == rules.is_unplaced(advertiser, other_awards[..count])
+    clearing_spec.is_unplaced(advertiser, awards[..count])
+      == clearing_spec.is_unplaced(advertiser, other_awards[..count])
   }
 }

@@ -3,7 +3,7 @@
 import ./admission { Entry }
 import ./auction { Money, Position, Sale, neutral_quality }
 import ./clearing { Award, clear }
-import ./rules
+import ./clearing_spec
 
 // The ways in which the new rules differ from the old, in the order that they're switched. Rounding
 // and ties come last, so that they aren't blamed for a price set by a rival that no longer counts.
@@ -20,7 +20,9 @@ pub spec fn are_all(new_rules: [Rule]) -> Bool {
 
 spec fn is_ranked(entries: [Entry]) -> Bool {
   every j in 0..entries.size {
-    every i in 0..j { not rules.beats(entries[j], entries[j].amount, entries[i]) }
+    every i in 0..j {
+      not clearing_spec.beats(entries[j], entries[j].amount, entries[i])
+    }
   }
 }
 
@@ -43,13 +45,13 @@ pub fn run(positions: [Position], entries: [Entry], new_rules: [Rule]) -> List<S
     invariant if is_new { is_ranked(ranked) }
     invariant if is_new {
       every entry in ranked {
-        entries.has(entry) and rules.is_unplaced(entry.advertiser, awards[..at])
+        entries.has(entry) and clearing_spec.is_unplaced(entry.advertiser, awards[..at])
       }
     }
 
     invariant if is_new {
       every entry in entries {
-        if rules.is_unplaced(entry.advertiser, awards[..at]) { ranked.has(entry) }
+        if clearing_spec.is_unplaced(entry.advertiser, awards[..at]) { ranked.has(entry) }
       }
     }
 
@@ -76,7 +78,7 @@ pub fn run(positions: [Position], entries: [Entry], new_rules: [Rule]) -> List<S
 
 // Whether this is the least that meets the floor and beats every other advertiser among the losers.
 spec fn is_least(least: Int, position: Position, winner: Entry, losers: [Entry]) -> Bool {
-  are_behind = every loser in losers { not rules.beats(loser, loser.amount, winner) }
+  are_behind = every loser in losers { not clearing_spec.beats(loser, loser.amount, winner) }
   are_behind
     and least <= winner.amount
     and is_enough(least, position, winner, losers)
@@ -84,8 +86,8 @@ spec fn is_least(least: Int, position: Position, winner: Entry, losers: [Entry])
 }
 
 spec fn is_enough(amount: Int, position: Position, winner: Entry, losers: [Entry]) -> Bool {
-  amount >= rules.floor_of(winner, position) and every loser in losers {
-    loser.advertiser == winner.advertiser or rules.beats(winner, amount, loser)
+  amount >= clearing_spec.floor_of(winner, position) and every loser in losers {
+    loser.advertiser == winner.advertiser or clearing_spec.beats(winner, amount, loser)
   }
 }
 
@@ -98,14 +100,14 @@ proof fn first_contender_wins(
   contenders: [Entry],
 ) {
   require entries.all_distinct(entry => entry.bid),
-    rules.is_right(award, position, entries, earlier)
+    clearing_spec.is_right(award, position, entries, earlier)
   require is_ranked(contenders)
   require every entry in contenders {
-    entries.has(entry) and rules.contends(entry, position, earlier)
+    entries.has(entry) and clearing_spec.contends(entry, position, earlier)
   }
 
   require every entry in entries {
-    if rules.contends(entry, position, earlier) { contenders.has(entry) }
+    if clearing_spec.contends(entry, position, earlier) { contenders.has(entry) }
   }
 
   claim contenders.first() == award?.winner
