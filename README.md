@@ -1,18 +1,23 @@
 # Ad auction clearing prices
 
-An advertising exchange fills several positions on a page from competing bids. This command keeps the bid screening of the exchange's old Go module, which is in exchange/, and replaces its ranking and pricing. Each winner pays the least that would hold its position. The command compares the old prices with the new, probes both, and says which rule causes each change in revenue. It can hold advertisers to budgets, show what each spends, and round prices up for billing.
+An advertising exchange fills several positions on a page from competing bids. This command works out who wins each position and what the winner pays, which is the least that would hold that position. It keeps the bid screening of the exchange's old Go module, which is in exchange/, and replaces that module's ranking and pricing. It also compares the old prices with the new, and says which rule causes each change in revenue.
 
 ## Running it
-`stet build` needs Go and a C compiler. It writes tmp/main, and the folder tmp/main.foreign that has to stay beside it.
+Build it with `stet build`, which needs Go and a C compiler. That writes tmp/main, and a folder, tmp/main.foreign, that has to stay beside it.
 
-    tmp/main clear examples/auctions.jsonl      # the new winners and prices, and refused bids
-    tmp/main compare examples/auctions.jsonl    # each change with its rule, and totals by cause
-    tmp/main probe examples/auctions.jsonl      # bids one unit either side of each old and new price
-    tmp/main generate --count 1000 --seed 1 | tmp/main compare --totals
-    tmp/main clear --budgets examples/budgets.jsonl examples/auctions.jsonl
+`clear` prints each position's winner and price under the new rules, and the bids that were refused.
 
-The second one prints:
+    $ tmp/main clear examples/auctions.jsonl
+    news, position 1: ann pays 23 (bid 1 offered 90, floor 10)
+    news, position 2: bo pays 10 (bid 3 offered 45, floor 10)
+    news, bid 4: refused, unknown_advertiser
+    sport, position 1: bo pays 40 (bid 2 offered 90, floor 40)
+    games, position 1: ann pays 25 (bid 2 offered 25, floor 10)
+    games, position 2: empty
 
+`compare` prints each change from the old prices with its cause, and then the totals by cause.
+
+    $ tmp/main compare examples/auctions.jsonl
     news, position 1: own_bids -57 (bid 1 at 81 -> bid 1 at 24)
     news, position 1: rounding -1 (bid 1 at 24 -> bid 1 at 23)
     sport, position 1: deal_priority -31 (bid 2 at 71 -> bid 2 at 40)
@@ -26,15 +31,16 @@ The second one prints:
     unexplained          0       0     0    0
     3 auctions: old revenue 212, new revenue 98, change -114
 
-A probe calls a price `exact` if it's the least that holds the position, `too_high` if one unit less holds it too, `too_low` if the price itself doesn't, and `erratic` if a lower bid holds where a higher one doesn't. Each price takes three more runs of its auction, so `probe` is the slow command: about 16 seconds for 100,000 made-up auctions, and 30 for one auction with 500 positions and 2,000 bids. The others take time in proportion to an auction's positions times its bids: with 20,000 of each, `clear` takes about 6 seconds and `compare` 30.
+`probe` tests each old and new price, by running its auction again with the winning bid at that price and at one unit either side. `generate` makes up auctions. A command with no file reads standard input, and `--totals` prints only the totals, so these two fit together:
 
-An option that takes a value may be given only once, even with the same value, so all the budgets have to be in one file. A repeat is refused before any output, with a message that names the option. Repeating `--totals` is harmless.
+    $ tmp/main generate --count 1000 --seed 1 | tmp/main probe --totals
+    prices  exact  too_high  too_low  erratic
+    old       922       847      177        0
+    new      1946         0        0        0
 
-The exit code is 1 if a change is unexplained, a new price isn't exact, screening admits a bid whose advertiser or deal isn't listed, or the old module makes a sale that no budget covers. It's 2 for bad input, budgets or options or a missing tmp/main.foreign, and 3 if a command's output was lost. It's 101 after a crash, or if the text of `--help` was lost. A closed output pipe ends the command quietly, with 141.
+A probe calls a price `exact` if it's the least that holds the position, `too_high` if one unit less holds it too, `too_low` if the price itself doesn't, and `erratic` if a lower bid holds where a higher one doesn't.
 
 ## Input
-**Bill from a file that's finished.** A file, even one given as `< FILE`, is read up to the size that it had when the run opened it. Auctions that are added later are left out, with no warning. A pipe is read to its end.
-
 Each line is an auction in JSON, as in examples/auctions.jsonl.
 
 | Field | Meaning |
@@ -48,10 +54,12 @@ Each line is an auction in JSON, as in examples/auctions.jsonl.
 
 Money is in whole units from 0 to 10^12. A quality is in thousandths from 1 to 10^6, and is 1000 if left out. These limits keep the old module's 64-bit scores from overflowing.
 
+**Bill from a file that's finished.** A file, even one given as `< FILE`, is read up to the size that it had when the run opened it. Auctions that are added later are left out, with no warning. A pipe is read to its end.
+
 ## The rules
 Positions are sold from the best down. Each goes to the first bid that meets the floor that applies to it and whose advertiser hasn't won yet, in order of deal priority, then amount times quality, then the declared order. NOTES.md has the rules that the brief left open.
 
-`compare` switches these from old to new one at a time, from the top, and puts each change down to the rule just switched.
+`compare` switches the five rules below from old to new one at a time, from the top, and puts each change down to the rule just switched.
 
 | Cause | Old | New |
 |-|-|-|
@@ -70,8 +78,9 @@ Auctions run in input order, and each price comes off its winner's budget. A bid
 
 **If a run with budgets ends early, for any reason, discard its output and rerun the whole input.** Budgets start afresh on each run, so going on from where it stopped would let an advertiser spend its budget again. The message says so when bad or unreadable input stops the run, but the same goes for a crash, a signal, lost output or a failed check that stops it.
 
-`clear` shows each winning bid that was cut, refuses bids as `no_budget`, and ends with a statement. `clear --totals` prints the statement alone, with or without budgets. The last command above prints:
+`clear` shows each winning bid that was cut, refuses bids as `no_budget`, and ends with a statement. `clear --totals` prints the statement alone, with or without budgets.
 
+    $ tmp/main clear --budgets examples/budgets.jsonl examples/auctions.jsonl
     news, position 1: ann pays 23 (bid 1 offered 90, cut to 40, floor 10)
     news, position 2: bo pays 10 (bid 3 offered 45, floor 10)
     news, bid 4: refused, unknown_advertiser
@@ -100,56 +109,72 @@ In `compare` and `probe`, the old module and the new rules start with the same b
 
 In `compare`, rounding up is the last step, under the cause `billing`. The new account is charged the rounded prices, so what they do to later auctions falls under `budgets`.
 
+## Options and exit codes
+A bad option is refused before any output. An option that takes a value may be given only once, even with the same value, so all the budgets have to be in one file. The message for a repeat names the option. Repeating `--totals` is harmless.
+
+| Exit code | Meaning |
+|-|-|
+| 1 | A check failed: a change is unexplained, a new price isn't exact, screening admitted a bid whose advertiser or deal isn't listed, or the old module made a sale that no budget covers |
+| 2 | The input, the budgets or an option is bad, or tmp/main.foreign is missing |
+| 3 | The command's output was lost |
+| 101 | The program crashed, or the text of `--help` was lost |
+| 141 | The output pipe was closed, which ends the command quietly |
+
+## Speed
+Each price takes a probe three more runs of its auction, so `probe` is the slow command. It takes about 16 seconds for 100,000 made-up auctions, and 30 for one auction with 500 positions and 2,000 bids. The others take time in proportion to an auction's positions times its bids. With 20,000 of each, `clear` takes about 6 seconds and `compare` 30.
+
 ## What's proved
-These rules are proved of the program's parts. That each command reads its input, hands the parts the right values and prints their answers is only tested, and so is all of the Go code. A rule marked † supposes that screening gives a bid the same verdict whatever its amount and the other bids, which is only tested too.
+The brief's promises are proved of the new ranking and pricing:
 
-From a line of input to ranking:
-- Once its JSON is decoded, an auction is refused if it repeats a name in `advertisers`, a deal's id or a bid's id. Otherwise it's accepted unchanged. No auction with such a repeat reaches the new ranking, even in a probe.
-- Screening is given the auction unchanged. Just the bids that it admits go on, in their order of arrival. Each keeps its amount, its quality, its advertiser's place in the declared order and its deal's terms. Every other bid is listed as refused, with screening's reason.
+- **No winner pays more than its bid, or less than the floor that applies to it.** That's also proved of the prices once they're rounded up.
+- **An advertiser's own losing bids never raise its price.** Withdrawing any of them changes no winner, and doesn't change that advertiser's price. †
+- **Ties follow the declared order, wherever the bids are in the input.** Reordering the bids changes no winner and no price. †
+- **A price is the least that would hold the position.** If the winning bid is changed to any amount, and its advertiser's other bids are withdrawn, it wins that position or a better one exactly when the amount is at least the price. †
+- **Each position goes to the best bid that may have it,** by deal priority, then amount times quality, then the declared order. It's empty only if there's no such bid, and no advertiser wins twice.
 
-Of budgets:
-- Once its JSON is decoded, a line sets its advertiser's budget and no other. It's refused if the advertiser already has one.
-- Cutting an auction drops the bids of those with 0 left, lowers each bid above what's left to that amount, and changes nothing else.
-- The same bids go to ranking, in the same order, whether the cut comes before screening or after it. †
-- A bid is refused as `no_budget` exactly if screening admitted it and its advertiser has 0 left. All refusals are in order of arrival.
-- Each sale is charged to the advertiser whose bid won it and to no other, and charging changes no budget. In each account, advertisers' spending adds up to the revenue, which is the sum of the prices charged.
-- No account ever has an advertiser over its budget. For the new prices, rounded or not, the cut is proved to be enough for that. For the old ones, it's checked on every sale.
+Each of these is about one auction, with its bids as any budgets cut them, and before any rounding up unless it says otherwise.
 
-Of the new ranking and pricing, within one auction, with its bids as cut and before any rounding up:
-- No winner pays more than its bid or less than its floor, and no advertiser wins twice.
-- Each position goes to the best bid that may have it, by deal priority, then amount times quality, then the declared order. It's empty only if there's no such bid.
-- The price is the least that holds. If the winning bid is changed to any amount, and its advertiser's other bids are withdrawn, it wins that position or a better one exactly when the amount is at least the price. †
-- Withdrawing any of an advertiser's losing bids changes no winner, and doesn't change that advertiser's price. †
-- Reordering the bids changes no winner and no price. †
-- Nor does adding, changing or removing bids that screening refuses. †
+A rule marked † supposes that screening gives a bid the same verdict whatever its amount and the other bids. Screening is in Go, so that is only tested. All of the proofs are about the program's parts, and it's only tested that each command puts those parts together rightly. They're also about runs that finish: only the new ranking, pricing and rounding up are proved never to panic.
 
-Of rounding up to a multiple of N, within an auction:
-- It changes no winner, lowers no price, and raises none by N or more. Without an N, it changes nothing.
-- Each price becomes the first multiple at or above it, or the winning bid if that's less. So no winner pays more than its bid or less than its floor.
+### Reading and screening
+Once its JSON is decoded, an auction is accepted unchanged, unless it repeats a name in `advertisers`, a deal's id or a bid's id. Then it's refused, and no auction with such a repeat reaches the new ranking, even in a probe.
 
-Of `compare`, which replays each auction as it switches the rules:
-- With every rule new, the replay gives the new rules' sales for the same bids. So a change is `unexplained` exactly where the Go module's sale differs from the replay with every rule old.
-- A rule's changes are the positions whose sale differs before and after it's switched, each listed once. That each switch does what the table of causes says is only tested.
-- The changes under `budgets` are the positions that the new rules sell differently when the new account cuts the bids instead of the old, before any rounding up. Each is listed once.
-- The new sales are the new account's, rounded up. The changes under `billing` are the positions where that alters the sale, each listed once.
-- Each change is counted under its own cause, as a gain or a loss. The totals by cause, with `budgets`, `billing` and `unexplained`, add up to the new revenue less the old.
+Screening is given the auction unchanged, and just the bids that it admits go on, in their order of arrival. Each keeps its amount, its quality, its advertiser's place in the declared order and its deal's terms. Every other bid is listed as refused, with screening's reason. Adding, changing or removing such bids changes no winner and no price. †
 
-Of `probe`:
-- Each sale, old or new, gets one probe, which tries the winning bid at the price and at one unit either side, unless that's out of range. The old module reruns the old sales, and the new rules the new.
-- A rerun has the winning bid at the new amount, none of its advertiser's other bids, and all the other bids and settings as they were, in the same order. The bid holds exactly if it wins that position or a better one there.
-- Every new price is found to be `exact`. †
-- A price is called `exact` just if it holds, the bid below it doesn't, and the bid above it doesn't lose.
+### Budgets
+No account ever has an advertiser over its budget. For the new prices, rounded or not, cutting the bids is proved to be enough for that. For the old ones, it's checked on every sale.
 
-The proofs are about runs that finish. Only the new ranking, pricing and rounding up are proved never to panic. src/auction_guarantees.stet has the rules about whole auctions, and `stet prove --list-claims` lists the rest too.
+Each sale is charged to the advertiser whose bid won it and to no other, and charging changes no budget. In each account, advertisers' spending adds up to the revenue, which is the sum of the prices charged.
+
+Once its JSON is decoded, a line of budgets sets its own advertiser's budget and no other, and is refused if that advertiser already has one. Cutting an auction drops the bids of those with 0 left, lowers each bid above what's left to that amount, and changes nothing else. A bid is refused as `no_budget` exactly if screening admitted it and its advertiser has 0 left, and all refusals are in order of arrival. The same bids go to ranking, in the same order, whether the cut comes before screening or after it. †
+
+### Round amounts
+Each price becomes the first multiple of N at or above it, or the winning bid if that's less. So within an auction, rounding up changes no winner, lowers no price, and raises none by N or more. Without an N, it changes nothing.
+
+### The causes of changes
+The totals by cause add up to the new revenue less the old, and each change is counted under its own cause, as a gain or a loss.
+
+`compare` replays each auction as it switches the rules. A rule's changes are the positions whose sale differs before and after it's switched. Those under `budgets` are the positions that the new rules sell differently, before any rounding up, when the new account cuts the bids instead of the old. The new sales are the new account's, rounded up, and the changes under `billing` are the positions where the rounding alters the sale. Each change is listed once.
+
+With every rule new, the replay gives the new rules' sales for the same bids. So a change is `unexplained` exactly where the Go module's sale differs from the replay with every rule old.
+
+### Probes
+A price is called `exact` just if it holds, the bid below it doesn't, and the bid above it doesn't lose. Every new price is found to be `exact`. †
+
+Each sale, old or new, gets one probe, which tries the winning bid at the price and at one unit either side, unless that's out of range. The old module reruns the old sales, and the new rules the new. A rerun has the winning bid at the new amount, none of its advertiser's other bids, and all the other bids and settings as they were, in the same order. The bid holds exactly if it wins that position or a better one there.
+
+src/auction_guarantees.stet has the claims about whole auctions, and `stet prove --list-claims` lists them all.
 
 ## What's only tested
-- The Go module and the code that converts for it: screening's reasons and their order, that a verdict ignores amounts and other bids, and the old prices.
-- That the replay with every rule old matches the Go module, and that each later step matches a slow model of the table of causes.
-- Decoding JSON and the options, their ranges, refusing a repeated option, making up auctions, and which way the probes find old prices to be off.
-- That each command cuts by the right account and charges it the right sales, rounded by the N that was given, so that `compare`'s new spending is what `clear` charges and its table adds up to its revenue line. All three commands are tested against a slow model of budgets, which also rounds for `clear` and `compare`.
-- That each command passes these parts the right values, the order and the text of what it prints, the probes' totals, the exit codes and the advice to rerun.
+- All of the Go module is only tested, with the code that converts for it. That covers screening's reasons and their order, that a verdict ignores amounts and other bids, and the old prices.
+- Tests show that the replay with every rule old matches the Go module, and that each switch does what the table of causes says.
+- Tests cover decoding the JSON and the options, their ranges, refusing a repeated option, making up auctions, and which way the probes find old prices to be off.
+- All three commands are tested against a slow model of budgets, which also rounds for `clear` and `compare`. That's what shows that each cuts by the right account and charges it the right sales, rounded by the N that was given. So it's only tested that `compare`'s new spending is what `clear` charges, and that its table adds up to its revenue line.
+- The rest of each command is only tested too: reading its input, what it skips when there are no budgets, the values that it passes to the proved parts, the order and the text of what it prints, the probes' totals, the exit codes and the advice to rerun.
 
-The new prices are also tested against a slow model that tries every amount.
+Besides being proved, the new prices are tested against a slow model that tries every amount.
+
+`stet test` runs each module's own tests, and those of whole commands in src/commands. With `--scripts`, it also runs the built program on large inputs, by the scripts in test/.
 
 ## What's checked as it runs
 `compare` checks on every auction that its replay starts at the Go module's sales and ends at the new ones, and reports any gap as `unexplained`. The size and the ranges of each answer from Go are checked on every call, and so is that the auction lists each admitted bid's advertiser and deal, before the new ranking sees it. With budgets, every sale is checked against what its advertiser has left before it's charged or printed.

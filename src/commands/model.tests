@@ -1,6 +1,6 @@
-// A slow model of budgets and round amounts, written from the rules in README.md. It rewrites each
-// auction with its bids cut, rounds a price up a unit at a time, and keeps the books in plain maps.
-// Commands with no budgets then give the right answers.
+// A slow model of budgets and round amounts, written from the rules in README.md and NOTES.md. It
+// rewrites each auction with its bids cut, rounds a price up a unit at a time, and keeps the books
+// in plain maps. Commands with no budgets then give the right answers.
 import server/scenarios { run_command }
 import ../admission
 import ../auction { Auction, Bid, Money }
