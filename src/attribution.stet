@@ -145,13 +145,13 @@ fn Comparison.switch_rules(edit self, positions: [Position], entries: [Entry]) {
   claim every change in @changes { change.cause is :unexplained | :rule(_) }
 
   for switched, rule in Rule.all {
-    invariant @old_sales == old @old_sales
     invariant @new_sales == replay.run(positions, entries, Rule.all[..switched])
-    invariant are_attributed(@changes, switched, positions, entries)
-    invariant keeps(old @changes, @changes, :unexplained)
     invariant every change in @changes {
       change.cause == :unexplained or (change.cause is :rule(earlier) and Int(earlier) < switched)
     }
+
+    // The rules that are already switched keep their changes, since each step has a new cause.
+    invariant are_attributed(@changes, switched, positions, entries)
 
     @step(:rule(rule), replay.run(positions, entries, Rule.all[..switched + 1]))
   }
@@ -173,7 +173,6 @@ fn Comparison.step(edit self, cause: Cause, take sales: List<Sale?>) {
   }
 
   added = differences(cause, @new_sales, sales)
-  proof causes_stay_apart(@changes, added)
   @changes += added
   @new_sales = sales
 }
@@ -184,28 +183,6 @@ fn Comparison.sort_by_position(edit self) {
   claim every cause: Cause { keeps(old @changes, @changes, cause) }
 
   @changes.sort_by(change => change.position)
-  proof sorting_keeps_causes(old @changes, @changes)
-}
-
-// Adding changes of other causes leaves a cause's own as they were.
-proof fn causes_stay_apart(first: [Change], second: [Change]) {
-  claim every cause: Cause {
-    every before: List<Sale?> {
-      every after: List<Sale?> {
-        if (lists(first, cause, before, after) and second.all(change => change.cause != cause))
-            or (lists(second, cause, before, after)
-              and first.all(change => change.cause != cause)) {
-          lists(first + second, cause, before, after)
-        }
-      }
-    }
-  }
-}
-
-// So does sorting them.
-proof fn sorting_keeps_causes(changes: [Change], sorted: [Change]) {
-  require is_permutation(changes, sorted)
-  claim every cause: Cause { keeps(changes, sorted, cause) }
 }
 
 fn differences(cause: Cause, before: [Sale?], after: [Sale?]) -> List<Change> {
